@@ -1,0 +1,83 @@
+// Splits a definition file into lines, each a keyword and the words after it.
+import unicode
+
+pub table Keyword | usage: Str {
+  row             | "row INDENT KEY..."
+  slip            | "slip double|drop|neighbor [KEY] COST, or slip neighbor KEY KEY COST"
+  safe            | "safe SCORE"
+  unnoticed       | "unnoticed COUNT"
+  mode            | "mode NAME"
+  stray           | "stray ignore|cancel|restart"
+  command         | "command NAME: KEY..."
+  harmful         | "harmful"
+  then            | "then MODE"
+  yes             | "yes KEY..."
+  no              | "no KEY..."
+  otherwise       | "otherwise ignore|cancel|restart"
+}
+
+pub data Line { number: Int, keyword: Keyword, words: List<Text> }
+
+// `line` is none for something that the whole file lacks.
+pub data Mistake { line: Int?, message: Text }
+
+pub fn Line.mistake(self, message: Str) -> Mistake { Mistake { line: @number, message } }
+
+pub fn Line.misused(self) -> Mistake { @mistake("write this as: {@keyword.usage}") }
+
+pub fn Line.text(self) -> Text { @words.join(" ") }
+
+// Leaves out blank lines and comments.
+pub fn split(source: Str) -> List<Line> {
+  var lines = List<Line>()
+  for at, text in source.trim_prefix("\u{feff}").lines() {
+    number = at + 1
+
+    // A file whose lines end in CR alone would otherwise be read as one line.
+    if text.char_list().any(c => c != '\t' and unicode.category(c) == :control) {
+      fail Mistake { line: number, message: "this line has a control character in it" }
+    }
+
+    var words = unicode.words(text).map(word => "{word}")
+    if words.find_where(word => word.starts_with("#")) is some(comment) { words.truncate(comment) }
+    if words.is_empty() { continue }
+
+    first = words.remove(0)
+    keyword = Keyword.from_name(first) else {
+      known = Keyword.all.map(each => each.name).join(", ")
+      fail Mistake { line: number, message: "a line can't begin with '{first}', only with {known}" }
+    }
+
+    lines.push(Line { number, keyword, words })
+  }
+
+  lines
+}
+
+// Finds the line for something that may be said only once.
+pub fn single(lines: [Line], keyword: Keyword) -> Line? {
+  found = lines.filter(line => line.keyword == keyword)
+  if found is [first, second, ..] {
+    fail second.mistake("'{keyword.name}' was already given on line {first.number}")
+  }
+
+  found.first()
+}
+
+pub data Section { heading: Line, body: List<Line> = [] }
+
+// Splits lines at each heading. Returns those before the first heading, and the sections.
+pub fn sections(lines: [Line], heading: Keyword) -> (List<Line>, List<Section>) {
+  var preamble = List<Line>(), found = List<Section>()
+  for line in lines {
+    if line.keyword == heading {
+      found.push(Section { heading: line })
+    } else if edit found.last() is some(section) {
+      section.body.push(line)
+    } else {
+      preamble.push(line)
+    }
+  }
+
+  (preamble, found)
+}
