@@ -1,0 +1,53 @@
+// One person's command set, as their definition file describes it.
+import ./keyboard { Keyboard, KeyId }
+import ./slips { Profile }
+
+pub type ModeId = index of Definition.modes
+pub type CommandId = index of Definition.commands
+
+// A sequence of keys, and the line of the file that gives it.
+pub data Binding { keys: List<KeyId>, line: Int } where keys.size > 0
+
+// What becomes of a key that doesn't continue any sequence.
+pub type Stray =
+  | ignore   // Nothing changes.
+  | cancel   // What was begun is abandoned.
+  | restart  // What was begun is abandoned, and the key may begin a command.
+
+// Any one of the answers in `yes` runs the command.
+pub data Confirmation { yes: List<Binding>, no: List<Binding>, otherwise: Stray }
+
+pub data Command {
+  name: Text,
+  mode: ModeId,
+  binding: Binding,
+  is_harmful: Bool,
+  then: ModeId,
+  confirmation: Confirmation?,
+}
+
+pub data Mode { name: Text, stray: Stray }
+
+pub data Definition {
+  keyboard: Keyboard,
+  profile: Profile,
+  modes: List<Mode>,
+  commands: List<Command>,
+  safe: Int,       // An accident that scores less is too easy.
+  unnoticed: Int,  // How many more commands the person may type before they notice a slip.
+}
+
+// Two sequences can't be told apart if one begins with the other.
+pub fn Binding.clashes_with(self, other: Binding) -> Bool {
+  @keys.starts_with(other.keys) or other.keys.starts_with(@keys)
+}
+
+pub fn Definition.command_ids(self) -> List<CommandId> {
+  List.filled_by(@commands.size, at => CommandId(at))
+}
+
+// Names are only unique within a mode, so a title has both.
+pub fn Definition.title(self, id: CommandId) -> Text {
+  command = @commands[id]
+  "{command.name} ({@modes[command.mode].name})"
+}

@@ -1,0 +1,85 @@
+import ./keyboard { KeyId }
+
+const hand = "row 0 a b c y n\nslip double 2\nslip drop 5\n"
+
+// Each `;` starts a new line. The first is line 4 of the file.
+fn parse_after_hand(rest: Str) -> Definition { parse(hand + rest.replace(";", "\n")) }
+
+fn complaint(rest: Str) -> Text {
+  _ = parse_after_hand(rest) catch mistake {
+    return if mistake.line is some(line) { "{line}: {mistake.message}" } else { mistake.message }
+  }
+
+  "none"
+}
+
+test "a command with everything" {
+  definition = parse_after_hand(
+    "safe 9; unnoticed 0; mode my mail; stray cancel; command Erase all: a b; harmful; then home;"
+      + "yes y; yes c c; no n; otherwise restart; mode home"
+  )
+  expect definition.safe == 9 and definition.unnoticed == 0
+  expect definition.modes[0] == Mode { name: "my mail", stray: :cancel }
+  expect definition.title(definition.CommandId(0)) == "Erase all (my mail)"
+  expect definition.commands == [
+    Command {
+      name: "Erase all",
+      mode: ModeId(0),
+      binding: Binding { keys: [KeyId(0), KeyId(1)], line: 8 },
+      is_harmful: true,
+      then: ModeId(1),
+      confirmation: Confirmation {
+        yes: [
+          Binding { keys: [KeyId(3)], line: 11 },
+          Binding { keys: [KeyId(2), KeyId(2)], line: 12 },
+        ],
+        no: [Binding { keys: [KeyId(4)], line: 13 }],
+        otherwise: :restart,
+      },
+    },
+  ]
+}
+
+test "what's left out has a default, and by default no single slip is safe" {
+  definition = parse_after_hand("mode m; command Erase: a; harmful; yes y; no n; command Look: b")
+  expect definition.safe == 6 and definition.unnoticed == 1
+  expect definition.modes[0].stray == :restart
+  expect definition.commands[0].confirmation?.otherwise == :ignore
+  look = definition.commands[1]
+  expect not look.is_harmful and look.then == look.mode and look.confirmation is none
+}
+
+test "sequences clash within a mode or a confirmation, but not across them" {
+  expect complaint("mode m; command A: a b; command B: a")
+    == "6: 'a' can't be told from 'a b' on line 5"
+  expect complaint("mode m; command A: a; yes y; no y n")
+    == "7: 'y n' can't be told from 'y' on line 6"
+  expect complaint("mode m; command A: a; harmful; yes a; no n; mode k; command A: a") == "none"
+}
+
+test "a line in the wrong place is refused" {
+  expect complaint("command A: a") == "4: a command needs a 'mode' line above it"
+  expect complaint("mode m; harmful") == "5: 'harmful' belongs under a command"
+  expect complaint("mode m; command A: a; slip neighbor 1")
+    == "6: 'slip' belongs before the first mode"
+  expect complaint("mode m; command A: a; stray cancel")
+    == "6: 'stray' belongs under a mode, before its first command"
+}
+
+test "other mistakes" {
+  expect complaint("mode m; command A: a")
+    == "no command is marked 'harmful', so there's nothing to check"
+  expect complaint("safe 0") == "4: 'safe' takes a whole number, 1 or more"
+  expect complaint("unnoticed -1") == "4: 'unnoticed' takes a whole number, 0 or more"
+  expect complaint("mode") == "4: write this as: mode NAME"
+  expect complaint("mode m; mode m") == "5: there's already a mode 'm'"
+  expect complaint("mode m; stray wait") == "5: write this as: stray ignore|cancel|restart"
+  expect complaint("mode m; command {each("A a", "A:", ": a")}")
+    == "5: write this as: command NAME: KEY..."
+  expect complaint("mode m; command A: z") == "5: the keyboard has no key 'z'"
+  expect complaint("mode m; command A: a; command A: b") == "6: this mode already has a command 'A'"
+  expect complaint("mode m; command A: a; then k") == "6: there's no mode 'k'"
+  expect complaint("mode m; command A: a; harmful no") == "6: write this as: harmful"
+  expect complaint("mode m; command A: a; {each("yes y", "no n", "otherwise cancel")}")
+    == "5: this command's confirmation needs both a 'yes' and a 'no' line"
+}
