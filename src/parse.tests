@@ -1,3 +1,4 @@
+import ./definition { CommandId }
 import ./keyboard { KeyId }
 
 const hand = "row 0 a b c y n\nslip double 2\nslip drop 5\n"
@@ -20,7 +21,7 @@ test "a command with everything" {
   )
   expect definition.safe == 9 and definition.unnoticed == 0
   expect definition.modes[0] == Mode { name: "my mail", stray: :cancel }
-  expect definition.title(definition.CommandId(0)) == "Erase all (my mail)"
+  expect definition.title(CommandId(0)) == "Erase all (my mail)"
   expect definition.commands == [
     Command {
       name: "Erase all",

@@ -1,0 +1,11 @@
+// Helpers for writing small definitions in tests.
+import ./definition { Definition }
+import ./keyboard { KeyId }
+import ./parse { parse }
+
+// Each `;` starts a new line.
+pub fn define(source: Str) -> Definition { parse(source.replace(";", "\n")) }
+
+pub fn keys_named(definition: Definition, names: Str) -> List<KeyId> {
+  names.words().map(name => definition.keyboard.find(name) else panic("the test names real keys"))
+}
