@@ -1,0 +1,71 @@
+// A confirmation never counts as protection if a doubled press can answer it.
+import ./definition { Binding, Command, CommandId, Definition }
+import ./keyboard { KeyId }
+import ./machine { State, press }
+
+// An answer is weak if it's one key over and over, or the key that asks the question.
+pub fn is_weak(command: Command, answer: Binding) -> Bool {
+  first = answer.keys[0]
+  answer.keys.all(key => key == first)
+    and (answer.keys.size > 1 or command.binding.keys.last() == first)
+}
+
+pub fn weak_answers(command: Command) -> List<Binding> {
+  confirmation = command.confirmation else return []
+  confirmation.yes.filter(answer => is_weak(command, answer))
+}
+
+pub fn is_protected(command: Command) -> Bool {
+  claim result
+    == (command.confirmation is some(confirmation)
+      and every answer in confirmation.yes { not is_weak(command, answer) })
+
+  command.confirmation is not none and weak_answers(command).is_empty()
+}
+
+// Whether the key would begin, continue or finish a yes to the question that's waiting.
+pub fn goes_toward_yes(definition: Definition, state: State, key: KeyId) -> Bool {
+  id = state.question else return false
+  typed = state.typed + [key]
+  definition.commands[id].confirmation is some(confirmation)
+    and confirmation.yes.any(answer => answer.keys.starts_with(typed))
+}
+
+// The rest of this file judges `is_protected` by what the computer does.
+
+// Presses a key, and if that asks about the command, tries spare presses of the same key.
+pub fn spare_presses_confirm(
+  definition: Definition,
+  id: CommandId,
+  before: State,
+  key: KeyId,
+  spares: Int,
+) -> Bool {
+  require Int(id) < definition.commands.size
+
+  // However often the key that asked is doubled, a protected command doesn't run.
+  claim if is_protected(definition.commands[id]) { not result }
+
+  asking = press(definition, before, key)
+  if asking.effect != :asked(id) { return false }
+
+  var state = asking.next
+  for _ in 0..spares {
+    invariant every typed in state.typed { typed == key }
+
+    response = press(definition, state, key)
+    if response.effect == :ran(id) { return true }
+    state = response.next
+  }
+
+  false
+}
+
+// Doubles a key at the command's question, and says whether it's the spare press that confirms.
+pub fn doubled_answer_confirms(definition: Definition, id: CommandId, key: KeyId) -> Bool {
+  // Whichever key is doubled, that never happens to a protected command.
+  claim if is_protected(definition.commands[id]) { not result }
+
+  asked = State { mode: definition.commands[id].mode, question: id }
+  press(definition, press(definition, asked, key).next, key).effect == :ran(id)
+}

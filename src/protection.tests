@@ -1,0 +1,31 @@
+import ./definition { ModeId }
+import ./samples { define, keys_named }
+
+fn erasing(keys: Str, confirmation: Str) -> Definition {
+  define("row 0 x d y n; slip drop 1; mode m; command Erase: {keys}; harmful; {confirmation}")
+}
+
+test "a confirmation that a doubled press can answer is no protection" {
+  answers = each("yes d", "yes d d d", "yes y y", "yes y; yes d")
+  expect not is_protected(erasing("x d", "{answers}; no n").commands[0])
+}
+
+test "a confirmation that takes a fresh key is protection" {
+  answers = each("yes y; no n", "yes x; no n", "yes d y; no n", "yes y; no d")
+  expect is_protected(erasing("x d", answers).commands[0])
+}
+
+test "no confirmation is no protection" { expect not is_protected(erasing("d", "").commands[0]) }
+
+test "spare presses do run a command with a weak confirmation" {
+  definition = erasing("d", "yes d d; no n")
+  d = keys_named(definition, "d")[0]
+  spares = each(0..4)
+  expect spare_presses_confirm(definition, CommandId(0), State { mode: ModeId(0) }, d, spares)
+    == (spares >= 2)
+}
+
+test "a doubled key does give an answer that's the same key twice" {
+  definition = erasing("d", "yes y y; no n")
+  expect doubled_answer_confirms(definition, CommandId(0), keys_named(definition, "y")[0])
+}
