@@ -1,0 +1,215 @@
+// Finds the cheapest slips that turn an intent into each harm.
+//
+// This is Dijkstra's search over pairs: where the person thinks they are, and where the computer
+// is. While the two are out of step, the person may go on to any intent of the mode that they think
+// they're in, which is how a spare or missing press spills into what comes next.
+import ./accident { Accident, price }
+import ./definition { CommandId, Definition, ModeId }
+import ./intents { Intent, all_intents }
+import ./keyboard { KeyId }
+import ./slips { Move }
+import ./transitions { StateId, Transitions }
+
+// A position in `all_intents`.
+pub type IntentId = Size
+
+// Of two ways with the same score, the easier has fewer slips, and then fewer intents.
+pub data Effort { score: Int = 0, slips: Int = 0, intents: Int = 0 }
+
+pub Effort is Ordered
+
+// The easiest way from one intent, the first of `intents`, to one harm.
+pub data Route { intents: List<IntentId>, moves: List<Move>, harm: CommandId, effort: Effort }
+
+type Place =
+  | typing(IntentId, Size)  // With how many of its keys have been aimed at.
+  | between(ModeId)
+
+type Spot { place: Place, state: StateId, last_hit: KeyId? = none, has_slipped: Bool = false }
+
+type Edge = began(IntentId) | moved(Move) | finished
+
+type Node {
+  spot: Spot,
+  effort: Effort = Effort {},
+  wanted: List<CommandId> = [],   // Harms that were meant and haven't run, so may run late.
+  arrival: (Size, Edge)? = none,  // The visited node that this came from, and how.
+}
+
+// Whether `other`, which is at the same spot and no cheaper, can lead to nothing new.
+fn Node.covers(self, other: Node) -> Bool {
+  @effort.intents <= other.effort.intents
+    and @wanted.all(
+      harm => @wanted.count(each => each == harm) <= other.wanted.count(each => each == harm)
+    )
+}
+
+fn is_easier(a: Node, b: Node) -> Bool { a.effort < b.effort }
+
+// One search's progress. It leaves out whatever scores `below` or more.
+type Frontier {
+  below: Int?,
+  queue: Heap<Node> = Heap(),
+  visited: List<Node> = [],
+  visits: Map<Spot, List<Size>> = Map(),
+  easiest: Map<CommandId, Node> = Map(),
+}
+
+fn Frontier.add(edit self, take node: Node, unwanted_harm: CommandId? = none) {
+  if @below is some(limit) and node.effort.score >= limit { return }
+  if unwanted_harm is some(harm) {
+    edit easiest = @easiest.get_or_insert(harm, node)
+    if is_easier(node, easiest) { easiest = copy node }
+  }
+
+  // One harm doesn't end the search, since it may lie on the way to another.
+  @queue.push(node, is_easier)
+}
+
+// Visits the easiest node that's worth it, and returns its position in `visited`.
+fn Frontier.visit_next(edit self) -> Size? {
+  loop {
+    node = try @queue.pop(is_easier)
+    edit earlier = @visits.get_or_insert(node.spot, [])
+    if earlier.any(at => @visited[at].covers(node)) { continue }
+
+    position = @visited.size
+    earlier.push(position)
+    @visited.push(node)
+    return position
+  }
+}
+
+pub type Search {
+  definition: read Definition,
+  pub readonly intents: List<Intent>,
+  by_mode: SideTable<ModeId, List<IntentId>>,
+  transitions: Transitions,
+}
+
+pub fn Search.new(definition: Definition) -> Search {
+  intents = all_intents(definition)
+  var by_mode = SideTable<ModeId, List<IntentId>>.filled(definition.modes, [])
+  for id, intent in intents { by_mode[intent.from].push(id) }
+  Search { definition, intents, by_mode, transitions: Transitions(definition) }
+}
+
+fn Search.begin(self, node: Node, at: Size, id: IntentId) -> Node {
+  var next = Node { ..node, arrival: (at, :began(id)) }
+  next.spot.place = :typing(id, 0)
+  next.effort.intents += 1
+
+  intent = @intents[id]
+  if @definition.commands[intent.command].is_harmful and not intent.is_refusal {
+    next.wanted.push(intent.command)
+  }
+
+  next
+}
+
+// Makes a move from the visited node `at`, which leaves the person at `place`.
+fn Search.try_move(edit self, edit frontier: Frontier, at: Size, move: Move, place: Place) {
+  from = frontier.visited[at].spot
+  transition = move.pressed().map(key => @transitions.follow(from.state, key))
+  is_toward_yes = transition?.is_toward_yes else false
+  cost = price(@definition.profile, move, from.has_slipped, is_toward_yes) else return
+
+  spot = Spot {
+    place,
+    state: transition?.next else from.state,
+    last_hit: move.pressed(),
+    has_slipped: from.has_slipped or move.is_slip(),
+  }
+
+  var next = Node { ..frontier.visited[at], spot, arrival: (at, :moved(move)) }
+  next.effort.score += cost
+  if move.is_slip() { next.effort.slips += 1 }
+
+  var unwanted_harm = transition?.harm
+  if unwanted_harm is some(harm) and next.wanted.find(harm) is some(position) {
+    _ = next.wanted.remove(position)
+    unwanted_harm = none
+  }
+
+  frontier.add(next, unwanted_harm)
+}
+
+// Once the computer is back in step, a later slip is another intent's accident, and not this one's.
+fn Search.carry_on(edit self, edit frontier: Frontier, at: Size, mode: ModeId) {
+  node = frontier.visited[at]
+  if node.effort.intents > @definition.unnoticed { return }
+  if node.spot.state == @transitions.at_rest(mode) { return }
+
+  spot = Spot { ..node.spot, place: :between(mode), last_hit: none }
+  frontier.add(Node { ..node, spot, arrival: (at, :finished) })
+}
+
+fn Search.expand(edit self, edit frontier: Frontier, at: Size) {
+  spot = frontier.visited[at].spot
+  if spot.last_hit is some(key) { @try_move(edit frontier, at, :double(key), spot.place) }
+
+  match spot.place {
+    :between(mode) => for id in @by_mode[mode] {
+      frontier.add(@begin(frontier.visited[at], at, id))
+    }
+    :typing(id, done) if done == @intents[id].keys.size =>
+      @carry_on(edit frontier, at, @intents[id].to)
+    :typing(id, done) => for attempt in @definition.profile.attempts(@intents[id].keys[done]) {
+      @try_move(edit frontier, at, attempt.move, :typing(id, done + 1))
+    }
+  }
+}
+
+// Walks back from the node that did the harm. The rest of its intent is typed as meant.
+fn Search.route_to(self, visited: [Node], harm: CommandId, last: Node) -> Route {
+  var intents = List<IntentId>(), moves = List<Move>(), arrival = last.arrival
+  while arrival is some((at, edge)) {
+    match edge {
+      :began(id) => intents.push(id)
+      :moved(move) => moves.push(move)
+      :finished => {}
+    }
+
+    arrival = visited[at].arrival
+  }
+
+  :typing(id, done) = last.spot.place else panic("only a press does harm")
+  rest = @intents[id].keys[done..].map(key => Move.exact(key))
+  Route { intents: intents.reversed(), moves: moves.reversed() + rest, harm, effort: last.effort }
+}
+
+// The easiest route to each harm, of those that score less than `below`.
+pub fn Search.routes_from(edit self, first: IntentId, below: Int?) -> List<Route> {
+  mode = @intents[first].from
+  start = Node { spot: Spot { place: :between(mode), state: @transitions.at_rest(mode) } }
+  var frontier = Frontier { below, visited: [start] }
+  frontier.add(@begin(start, 0, first))
+  while frontier.visit_next() is some(at) { @expand(edit frontier, at) }
+
+  frontier.easiest.map((harm, node) => @route_to(frontier.visited, harm, node))
+}
+
+// The routes from every intent, easiest first, and otherwise in the order of the file.
+pub fn Search.all_routes(edit self, below: Int?) -> List<Route> {
+  var routes = List<Route>()
+  for first in 0..@intents.size { routes.append(@routes_from(first, below)) }
+  routes.sort_by(route => (route.effort, route.intents[0], route.harm))
+  routes
+}
+
+pub fn Search.accident(self, route: Route) -> Accident {
+  claim result.score == route.effort.score
+
+  intents = route.intents.map(id => @intents[id])
+  accident = Accident.replay(@definition, intents, route.moves, route.harm)
+    else panic("the search found an accident that doesn't happen")
+  if accident.score != route.effort.score { panic("the search got an accident's score wrong") }
+  accident
+}
+
+// The easiest accident for each intent and each harm that it can turn into.
+pub fn find_accidents(definition: Definition) -> List<Accident> {
+  var search = Search(definition)
+  routes = search.all_routes(none)
+  routes.map(route => search.accident(route))
+}
