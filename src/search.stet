@@ -13,8 +13,8 @@ import ./transitions { StateId, Transitions }
 // A position in `all_intents`.
 pub type IntentId = Size
 
-// Of two ways with the same score, the easier has fewer slips, and then fewer intents.
-pub data Effort { score: Int = 0, slips: Int = 0, intents: Int = 0 }
+// Of two ways with the same score, the easier has fewer intents, and then fewer slips.
+pub data Effort { score: Int = 0, intents: Int = 0, slips: Int = 0 }
 
 pub Effort is Ordered
 

@@ -1,0 +1,134 @@
+// Words the findings for the helper.
+import unicode
+import ./accident { Accident, Step }
+import ./definition { Command, CommandId, Definition }
+import ./intents { Intent }
+import ./machine { Effect }
+import ./protection { is_protected, weak_answers }
+import ./slips { Move }
+
+fn too_easy_count(definition: Definition, accidents: [Accident]) -> Int {
+  accidents.count(accident => accident.score < definition.safe)
+}
+
+fn weak_count(definition: Definition) -> Int {
+  definition.commands.count(
+    command => command.confirmation is not none and not is_protected(command)
+  )
+}
+
+pub fn is_all_clear(definition: Definition, accidents: [Accident]) -> Bool {
+  too_easy_count(definition, accidents) == 0 and weak_count(definition) == 0
+}
+
+fn verdict(definition: Definition, accidents: [Accident]) -> Text {
+  easy = too_easy_count(definition, accidents)
+  subject = if easy == 0 {
+    "No accident is"
+  } else {
+    easy.with_noun("accident is", "accidents are")
+  }
+
+  var text = "{subject} too easy (scoring less than {definition.safe}).\n"
+
+  weak = weak_count(definition)
+  if weak > 0 {
+    text += "{weak.with_noun("confirmation is", "confirmations are")} no protection.\n"
+  }
+
+  text
+}
+
+fn indented(text: Str) -> Text { text.lines().map(line => "   {line}\n").join("") }
+
+fn describe_confirmation(definition: Definition, command: Command) -> Text {
+  if command.confirmation is none { return "none" }
+  if is_protected(command) { return "needs a fresh press" }
+
+  answers = weak_answers(command).map(answer => "'{definition.keyboard.spell(answer.keys)}'")
+  "NO PROTECTION: doubling gives {answers.join(" or ")}"
+}
+
+fn overview_row(definition: Definition, accidents: [Accident], id: CommandId) -> List<Text> {
+  command = definition.commands[id]
+  easiest = match accidents.first_where(accident => accident.harm == id) {
+    some(accident) => "score {accident.score}, {accident.slip_count().with_noun("slip", "slips")}"
+    none => if command.is_harmful { "out of reach" } else { "not harmful" }
+  }
+
+  [definition.title(id), easiest, describe_confirmation(definition, command)]
+}
+
+fn overview(definition: Definition, accidents: [Accident]) -> Text {
+  var rows: List<List<Text>> = [["Command", "Easiest accident", "Confirmation"]]
+  for id: CommandId, command in definition.commands {
+    if command.is_harmful or command.confirmation is not none {
+      rows.push(overview_row(definition, accidents, id))
+    }
+  }
+
+  unicode.format_table(rows, [])
+}
+
+fn describe_intent(definition: Definition, intent: Intent) -> Text {
+  title = definition.title(intent.command)
+  if intent.is_refusal { "Saying no to {title}" } else { title }
+}
+
+fn describe_effect(definition: Definition, effect: Effect) -> Text {
+  match effect {
+    :ignored => "ignores it"
+    :abandoned => "abandons what was begun"
+    :waiting => "waits for more"
+    :asked(id) => "asks about {definition.title(id)}"
+    :refused(id) => "calls off {definition.title(id)}"
+    :ran(id) => "runs {definition.title(id)}"
+  }
+}
+
+table slip_name(move: Move) -> Str {
+  :exact(_)       => ""
+  :drop(_)        => "dropped"
+  :neighbor(_, _) => "neighbor"
+  :double(_)      => "doubled"
+}
+
+fn step_row(definition: Definition, step: Step) -> List<Text> {
+  keyboard = definition.keyboard
+  [
+    if step.move.meant() is some(key) { keyboard.name(key) } else { "" },
+    if step.move.pressed() is some(key) { keyboard.name(key) } else { "" },
+    slip_name(step.move),
+    if step.move.is_slip() { "{step.cost}" } else { "" },
+    if step.effect is some(effect) { describe_effect(definition, effect) } else { "sees nothing" },
+  ]
+}
+
+fn describe_accident(definition: Definition, accident: Accident) -> Text {
+  warning = if accident.score < definition.safe { ", too easy" } else { "" }
+  meant = accident.intents.map(intent => describe_intent(definition, intent)).join(", then ")
+  var rows: List<List<Text>> = [["Meant", "Pressed", "Slip", "Cost", "The computer"]]
+  for step in accident.steps { rows.push(step_row(definition, step)) }
+
+  var details = "Intended: {meant}\n{unicode.format_table(rows, [:left, :left, :left, :right])}"
+  if accident.steps.any(step => step.move.is_slip() and step.cost == 0) {
+    details += "Doubling into a yes costs 0: a confirmation gets no credit for that press.\n"
+  }
+
+  "{definition.title(accident.harm)}: score {accident.score}{warning}\n{indented(details)}"
+}
+
+// `accidents` are ranked, and the first `top` of them are shown in full.
+pub fn findings(definition: Definition, accidents: [Accident], top: Size) -> Text {
+  var paragraphs: List<Text> = [verdict(definition, accidents), overview(definition, accidents)]
+  shown = accidents.first_items(top)
+  if not shown.is_empty() {
+    paragraphs.push("EASIEST ACCIDENTS ({shown.size} of {accidents.size})\n")
+  }
+
+  for at, accident in shown {
+    paragraphs.push("{at + 1}. {describe_accident(definition, accident)}")
+  }
+
+  paragraphs.join("\n")
+}
