@@ -42,6 +42,17 @@ pub fn Binding.clashes_with(self, other: Binding) -> Bool {
   @keys.starts_with(other.keys) or other.keys.starts_with(@keys)
 }
 
+// One of a command's bindings: its own keys, or an answer to its question.
+pub type Slot = keys | yes(Size) | no(Size)
+
+pub fn Command.binding_in(self, slot: Slot) -> edit Binding {
+  match slot {
+    :keys => @binding
+    :yes(at) => (@confirmation else panic("a yes is in a confirmation")).yes[at]
+    :no(at) => (@confirmation else panic("a no is in a confirmation")).no[at]
+  }
+}
+
 pub fn Definition.command_ids(self) -> List<CommandId> {
   List.filled_by(@commands.size, at => CommandId(at))
 }

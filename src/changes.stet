@@ -1,0 +1,95 @@
+// The changes of keys that could be suggested, and what a definition is like after one.
+import ./definition { Binding, CommandId, Definition, Slot }
+import ./keyboard { KeyId }
+import ./protection { is_weak, weak_answers }
+
+// Where a binding is.
+pub data Site { command: CommandId, slot: Slot }
+
+// `new_key` is the one in `keys` that replaces another or is added.
+pub data Change { site: Site, keys: List<KeyId>, new_key: KeyId } where keys.size > 0
+
+pub fn binding_at(definition: Definition, site: Site) -> read Binding {
+  definition.commands[site.command].binding_in(site.slot)
+}
+
+pub fn sites_of(definition: Definition, command: CommandId) -> List<Site> {
+  var slots: List<Slot> = [:keys]
+  if definition.commands[command].confirmation is some(confirmation) {
+    for at in 0..confirmation.yes.size { slots.push(:yes(at)) }
+    for at in 0..confirmation.no.size { slots.push(:no(at)) }
+  }
+
+  slots.map(slot => Site { command, slot })
+}
+
+pub fn all_sites(definition: Definition) -> List<Site> {
+  definition.command_ids().flat_map(id => sites_of(definition, id))
+}
+
+pub fn is_weak_yes(definition: Definition, site: Site) -> Bool {
+  site.slot is :yes(_) and is_weak(definition.commands[site.command], binding_at(definition, site))
+}
+
+// One key is replaced, or one is added at the end, so that there's little to learn again.
+pub fn changes_at(definition: Definition, site: Site) -> List<Change> {
+  present = binding_at(definition, site).keys
+  var changes = List<Change>()
+  for new_key in definition.keyboard.keys() {
+    for at, key in present {
+      if key == new_key { continue }
+      changes.push(Change { site, keys: present[..at] + [new_key] + present[at + 1..], new_key })
+    }
+
+    changes.push(Change { site, keys: present + [new_key], new_key })
+  }
+
+  changes
+}
+
+// The other bindings that the computer listens for at the same time as this one.
+fn rivals(definition: Definition, site: Site) -> List<Site> {
+  if site.slot != :keys {
+    return sites_of(definition, site.command).filter(other => other != site and other.slot != :keys)
+  }
+
+  mode = definition.commands[site.command].mode
+  definition.command_ids()
+    .filter(id => id != site.command and definition.commands[id].mode == mode)
+    .map(command => Site { command, slot: :keys })
+}
+
+// Returns none if the new keys would clash, or would let a doubled press give a yes.
+pub fn apply(definition: Definition, change: Change) -> Definition? {
+  site = change.site
+  binding = Binding { keys: change.keys, line: binding_at(definition, site).line }
+  if rivals(definition, site).any(rival => binding_at(definition, rival).clashes_with(binding)) {
+    return none
+  }
+
+  var changed = definition
+  changed.commands[site.command].binding_in(site.slot) = binding
+
+  weak_before = weak_answers(definition.commands[site.command])
+  if not weak_answers(changed.commands[site.command]).all(answer => weak_before.has(answer)) {
+    return none
+  }
+
+  changed
+}
+
+fn is_destructive(definition: Definition, site: Site) -> Bool {
+  definition.commands[site.command].is_harmful and site.slot is not :no(_)
+}
+
+// A destructive binding should be far from every other, and the rest from the destructive ones.
+pub fn keys_to_avoid(definition: Definition, site: Site) -> Set<KeyId> {
+  var keys = Set<KeyId>()
+  for other in all_sites(definition) {
+    if other != site and (is_destructive(definition, site) or is_destructive(definition, other)) {
+      keys.extend(binding_at(definition, other).keys)
+    }
+  }
+
+  keys
+}
