@@ -78,7 +78,7 @@ pub fn apply(definition: Definition, change: Change) -> Definition? {
   changed
 }
 
-fn is_destructive(definition: Definition, site: Site) -> Bool {
+pub fn is_destructive(definition: Definition, site: Site) -> Bool {
   definition.commands[site.command].is_harmful and site.slot is not :no(_)
 }
 

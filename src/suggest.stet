@@ -1,0 +1,186 @@
+// Chooses replacement keys. Each change is judged by searching again with it and all the earlier
+// ones made, so the suggestions are safe together, and not just one at a time.
+import unicode
+import ./changes {
+  Change, Site, all_sites, apply, binding_at, changes_at, is_destructive, is_weak_yes,
+  keys_to_avoid, sites_of,
+}
+import ./definition { CommandId, Definition }
+import ./intents { all_intents }
+import ./keyboard { Keyboard, KeyId }
+import ./search { IntentId, Route, Search }
+
+pub data Hazard { intent: IntentId, harm: CommandId }
+
+// The accidents that are too easy.
+type Risks = Map<Hazard, Route>
+
+pub type Reason = weak_confirmation(CommandId) | accident(Hazard)
+
+pub data Suggestion { change: Change, reason: Reason, too_easy_before: Int, too_easy_after: Int }
+
+// `definition` has all the suggested changes made.
+pub type Plan {
+  pub readonly definition: Definition,
+  pub readonly suggestions: List<Suggestion> = [],
+  risks: Risks,
+}
+
+pub fn Plan.too_easy_count(self) -> Int { @risks.size }
+
+fn hazard_of(route: Route) -> Hazard { Hazard { intent: route.intents[0], harm: route.harm } }
+
+// The risks from these intents once `changed` is in use, or none if one is new or has got easier.
+fn Plan.risks_if_no_worse(self, changed: Definition, intents: [IntentId]) -> Risks? {
+  var search = Search(changed), risks = Risks()
+  for intent in intents {
+    for route in search.routes_from(intent, changed.safe) {
+      hazard = hazard_of(route)
+      before = try @risks.get(hazard)
+      if route.effort.score < before.effort.score { return none }
+      risks[hazard] = route
+    }
+  }
+
+  risks
+}
+
+// The intents that a change is most likely to help or hurt. Searching from these alone is enough
+// to rank the candidates, and only the best then need the whole search.
+fn Plan.intents_at_stake(self, reason: Reason, sites: [Site]) -> List<IntentId> {
+  harm = match reason {
+    :weak_confirmation(command) => command
+    :accident(hazard) => hazard.harm
+  }
+
+  var intents = Set<IntentId>()
+  for id, intent in all_intents(@definition) {
+    if sites.any(site => site.command == intent.command) { intents.add(id) }
+  }
+
+  for hazard, _ in @risks {
+    if hazard.harm == harm { intents.add(hazard.intent) }
+  }
+
+  intents.keys()
+}
+
+// The fields after `change` are in order of how much they matter.
+type Candidate {
+  change: Change,
+  is_partial: Bool,  // The accident gets harder, but is still too easy.
+  adds_press: Bool,
+  shortfall: i128,   // How far below the safe score the accidents at stake are, in all.
+  moves_harm: Bool,  // It makes a key destructive, which an old habit may still reach for.
+  is_special: Bool,  // The key isn't a letter or a digit, so may have a meaning already, like esc.
+  clearance: F64,    // How far the key is from the nearest that it should avoid.
+}
+
+fn Candidate.rank(self) -> (Bool, Bool, i128, Bool, Bool, F64) {
+  (@is_partial, @adds_press, @shortfall, @moves_harm, @is_special, -@clearance)
+}
+
+fn is_letter_or_digit(name: Str) -> Bool {
+  name.char_list() is [c] and (unicode.is_letter(c) or unicode.is_digit(c))
+}
+
+fn clearance(keyboard: Keyboard, key: KeyId, avoided: Set<KeyId>) -> F64 {
+  var nearest = F64.infinity()
+  for other in avoided { nearest = min(nearest, keyboard.distance(key, other)) }
+  nearest
+}
+
+// Returns none for a change that isn't allowed, doesn't help, or hurts one of `intents`.
+fn Plan.assess(
+  self,
+  change: Change,
+  reason: Reason,
+  intents: [IntentId],
+  avoided: Set<KeyId>,
+) -> Candidate? {
+  changed = try apply(@definition, change)
+  risks = try @risks_if_no_worse(changed, intents)
+
+  var is_partial = false
+  if reason is :accident(hazard) and risks.get(hazard) is some(route) {
+    if @risks.get(hazard)?.effort.score == route.effort.score { return none }
+    is_partial = true
+  }
+
+  Candidate {
+    change,
+    is_partial,
+    adds_press: change.keys.size > binding_at(@definition, change.site).keys.size,
+    shortfall: risks.map((_, route) => i128(changed.safe - route.effort.score)).sum(),
+    moves_harm: is_destructive(changed, change.site),
+    is_special: not is_letter_or_digit(changed.keyboard.name(change.new_key)),
+    clearance: clearance(changed.keyboard, change.new_key, avoided),
+  }
+}
+
+// The best comes first.
+fn Plan.candidates(self, reason: Reason, sites: [Site]) -> List<Candidate> {
+  intents = @intents_at_stake(reason, sites)
+  var candidates = List<Candidate>()
+  for site in sites {
+    // Changing each line at most once keeps the suggestions easy to follow, and makes them end.
+    if @suggestions.any(earlier => earlier.change.site == site) { continue }
+
+    avoided = keys_to_avoid(@definition, site)
+    changes = changes_at(@definition, site)
+    candidates.append(changes.filter_map(change => @assess(change, reason, intents, avoided)))
+  }
+
+  candidates.sort_by(candidate => candidate.rank())
+  candidates
+}
+
+// Makes the best change at one of these sites. Returns false if none helps.
+fn Plan.improve(edit self, reason: Reason, sites: [Site]) -> Bool {
+  every_intent = List.filled_by(all_intents(@definition).size, id => IntentId(id))
+  for candidate in @candidates(reason, sites) {
+    change = candidate.change
+    changed = apply(@definition, change) else panic("a candidate's change is allowed")
+    risks = @risks_if_no_worse(changed, every_intent) else continue
+    @suggestions.push(Suggestion {
+      change,
+      reason,
+      too_easy_before: @risks.size,
+      too_easy_after: risks.size,
+    })
+
+    @definition = changed
+    @risks = risks
+    return true
+  }
+
+  false
+}
+
+// The bindings of the commands that were meant, and of the one that does the harm.
+fn sites_on(definition: Definition, route: Route) -> List<Site> {
+  intents = all_intents(definition)
+  var commands = Set.of(route.intents.map(id => intents[id].command))
+  commands.add(route.harm)
+  commands.keys().flat_map(command => sites_of(definition, command))
+}
+
+// Mends the weak confirmations, and then those of the `top` easiest accidents that are too easy.
+pub fn make_plan(definition: Definition, top: Size) -> Plan {
+  var search = Search(definition)
+  routes = search.all_routes(definition.safe)
+  var plan = Plan { definition, risks: Map.of(routes, route => (hazard_of(route), route)) }
+  for site in all_sites(definition) {
+    if is_weak_yes(definition, site) { _ = plan.improve(:weak_confirmation(site.command), [site]) }
+  }
+
+  for hazard in routes.first_items(top).map(hazard_of) {
+    // Closing one route may leave another to the same harm.
+    while plan.risks.get(hazard) is some(route) {
+      sites = sites_on(plan.definition, route)
+      if not plan.improve(:accident(hazard), sites) { break }
+    }
+  }
+
+  plan
+}

@@ -1,0 +1,44 @@
+import ./samples { define }
+
+// Each suggestion as "old > new".
+fn suggested(source: Str, top: Size = 10) -> List<Text> {
+  definition = define("row 0 a s d f g h j k esc; {source}")
+  make_plan(definition, top).suggestions.map(suggestion => {
+    present = binding_at(definition, suggestion.change.site).keys
+    "{definition.keyboard.spell(present)} > {definition.keyboard.spell(suggestion.change.keys)}"
+  })
+}
+
+const erase = "mode m; command Erase: d; harmful"
+
+test "a command moves to the letter that's farthest from the harm" {
+  expect suggested("slip neighbor 1; {erase}; command Star: s") == ["s > k"]
+}
+
+test "the harmful command moves if that mends more" {
+  expect suggested("slip neighbor 1; {erase}; command Star: s; command Flag: f") == ["d > k"]
+}
+
+test "a press is added only when no other key would help" {
+  expect suggested("slip double 1; {erase}; command Add: a") == ["d > d k"]
+}
+
+test "a weak confirmation gets a new yes, even if no accident is too easy" {
+  expect suggested("slip drop 1; {erase}; yes d; no a", top: 0) == ["d > k"]
+}
+
+test "a safe set is left alone" {
+  expect suggested("slip neighbor 1; {erase}; command Star: k").is_empty()
+}
+
+test "only the accidents that are shown are mended" {
+  two_modes =
+    "slip neighbor 1; {erase}; command Star: s; mode n; command Wipe: d; harmful; command Flag: f"
+  top = each(0..=2)
+  expect suggested(two_modes, top).size == top
+}
+
+test "a change that only makes an accident harder is still suggested" {
+  plan = make_plan(define("row 0 d; slip double 1; safe 9; unnoticed 0; {erase}"), 10)
+  expect plan.suggestions.size == 1 and plan.too_easy_count() == 1
+}
