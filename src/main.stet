@@ -4,12 +4,13 @@ import system
 import ./parse { parse }
 import ./report
 import ./search { find_accidents }
+import ./suggest { make_plan }
 
 // Finds how few doubled, dropped or neighboring presses turn a keyboard command into a harmful one.
 // Exits with 1 if an accident is too easy, or a confirmation is no protection.
 data Options {
   file: cli.File,  // the definition file: keyboard, slips, modes, commands and confirmations
-  top: Size = 10,  // show the N easiest accidents
+  top: Size = 10,  // show the N easiest accidents, and suggest keys for them
 }
 
 Options is cli.Cli { file as "FILE", top as "-n --top" }
@@ -34,9 +35,15 @@ fn main() -> u8 {
   }
 
   accidents = find_accidents(definition)
-  io.write_stdout(report.findings(definition, accidents, options.top)) catch e {
+  is_all_clear = report.is_all_clear(definition, accidents)
+  var output = report.findings(definition, accidents, options.top)
+  if not is_all_clear {
+    output += "\n{report.advice(definition, make_plan(definition, options.top))}"
+  }
+
+  io.write_stdout(output) catch e {
     return complain(:output_lost, "the report is incomplete: {e}")
   }
 
-  if report.is_all_clear(definition, accidents) { Exit.all_clear.code } else { Exit.unsafe.code }
+  if is_all_clear { Exit.all_clear.code } else { Exit.unsafe.code }
 }

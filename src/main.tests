@@ -43,6 +43,16 @@ test "an unsafe set gets a report, and exits with 1" with scenarios {
               d        doubled      0  runs Erase (mail)
        Doubling into a yes costs 0: a confirmation gets no credit for that press.
 
+    SUGGESTED KEYS
+
+    1. Erase (mail): say yes with 'g' in place of 'd'
+       A doubled press can't give this answer.
+       Accidents that are too easy: 3 before, 0 after.
+       Change line 9 to: yes g
+
+    Make the changes in order, as each counts on those before it. Then:
+    No accident is too easy (scoring less than 4).
+
     """
   with_file(hand + weak_confirmation, () => {
     expect run_command("ann.keys") == CommandResult { exit_code: 1, stdout }

@@ -1,11 +1,13 @@
 // Words the findings for the helper.
 import unicode
 import ./accident { Accident, Step }
+import ./changes { Change, binding_at }
 import ./definition { Command, CommandId, Definition }
-import ./intents { Intent }
+import ./intents { Intent, all_intents }
 import ./machine { Effect }
 import ./protection { is_protected, weak_answers }
 import ./slips { Move }
+import ./suggest { Plan, Reason, Suggestion }
 
 fn too_easy_count(definition: Definition, accidents: [Accident]) -> Int {
   accidents.count(accident => accident.score < definition.safe)
@@ -21,8 +23,7 @@ pub fn is_all_clear(definition: Definition, accidents: [Accident]) -> Bool {
   too_easy_count(definition, accidents) == 0 and weak_count(definition) == 0
 }
 
-fn verdict(definition: Definition, accidents: [Accident]) -> Text {
-  easy = too_easy_count(definition, accidents)
+fn verdict(definition: Definition, easy: Int) -> Text {
   subject = if easy == 0 {
     "No accident is"
   } else {
@@ -120,7 +121,10 @@ fn describe_accident(definition: Definition, accident: Accident) -> Text {
 
 // `accidents` are ranked, and the first `top` of them are shown in full.
 pub fn findings(definition: Definition, accidents: [Accident], top: Size) -> Text {
-  var paragraphs: List<Text> = [verdict(definition, accidents), overview(definition, accidents)]
+  var paragraphs: List<Text> = [
+    verdict(definition, too_easy_count(definition, accidents)),
+    overview(definition, accidents),
+  ]
   shown = accidents.first_items(top)
   if not shown.is_empty() {
     paragraphs.push("EASIEST ACCIDENTS ({shown.size} of {accidents.size})\n")
@@ -128,6 +132,65 @@ pub fn findings(definition: Definition, accidents: [Accident], top: Size) -> Tex
 
   for at, accident in shown {
     paragraphs.push("{at + 1}. {describe_accident(definition, accident)}")
+  }
+
+  paragraphs.join("\n")
+}
+
+// The line as it should read in the definition file.
+fn new_line(definition: Definition, change: Change) -> Text {
+  keys = definition.keyboard.spell(change.keys)
+  match change.site.slot {
+    :keys => "command {definition.commands[change.site.command].name}: {keys}"
+    :yes(_) => "yes {keys}"
+    :no(_) => "no {keys}"
+  }
+}
+
+fn describe_reason(definition: Definition, reason: Reason) -> Text {
+  match reason {
+    :weak_confirmation(_) => "A doubled press can't give this answer."
+    :accident(hazard) => {
+      intent = describe_intent(definition, all_intents(definition)[hazard.intent])
+      "It's harder to slip from {intent} into an unwanted {definition.title(hazard.harm)}."
+    }
+  }
+}
+
+fn describe_suggestion(definition: Definition, suggestion: Suggestion) -> Text {
+  change = suggestion.change
+  present = binding_at(definition, change.site)
+  keyboard = definition.keyboard
+  verb = match change.site.slot {
+    :keys => "use"
+    :yes(_) => "say yes with"
+    :no(_) => "say no with"
+  }
+
+  instruction =
+    "{verb} '{keyboard.spell(change.keys)}' in place of '{keyboard.spell(present.keys)}'"
+  details = """
+    {describe_reason(definition, suggestion.reason)}
+    Accidents that are too easy: {suggestion.too_easy_before} before, {suggestion.too_easy_after} after.
+    Change line {present.line} to: {new_line(definition, change)}
+    """
+  "{definition.title(change.site.command)}: {instruction}\n{indented(details)}"
+}
+
+// `definition` is the one that the plan was made for, with none of its changes.
+pub fn advice(definition: Definition, plan: Plan) -> Text {
+  var paragraphs: List<Text> = ["SUGGESTED KEYS\n"]
+  for at, suggestion in plan.suggestions {
+    paragraphs.push("{at + 1}. {describe_suggestion(definition, suggestion)}")
+  }
+
+  if plan.suggestions.is_empty() {
+    paragraphs.push("No change of one key helps with what's shown. Try adding a confirmation.\n")
+  } else {
+    outcome = verdict(plan.definition, plan.too_easy_count())
+    paragraphs.push(
+      "Make the changes in order, as each counts on those before it. Then:\n{outcome}"
+    )
   }
 
   paragraphs.join("\n")

@@ -1,0 +1,52 @@
+import ./parse { parse }
+import ./search { find_accidents }
+import ./suggest { make_plan }
+import ./worlds { World }
+
+// The scores of the accidents that are too easy, by their first intent's position and their harm.
+fn too_easy(definition: Definition) -> Map<(Int, CommandId), Int> {
+  intents = all_intents(definition)
+  accidents = find_accidents(definition).filter(accident => accident.score < definition.safe)
+  Map.of(accidents, accident => {
+    position = intents.find(accident.intents[0]) else panic("an accident begins with an intent")
+    ((Int(position), accident.harm), accident.score)
+  })
+}
+
+// This edits the file as a helper would, going only by the printed advice, and checks it afresh.
+test "each suggestion leaves a valid file with no accident worse, and the count that it promised" {
+  set_time_limit(120s)
+  var lines = World(each(0..80), 6).source().lines().map(line => "{line}")
+  var definition = parse(lines.join("\n"))
+  var risks = too_easy(definition)
+  plan = make_plan(definition, 3)
+  edits = advice(definition, plan)
+    .lines()
+    .filter_map(line => "{try line.trim().strip_prefix("Change line ")}")
+  expect edits.size == plan.suggestions.size
+
+  for at, suggestion in plan.suggestions {
+    (number, some(text)) = edits[at].cut_text(" to: ") else panic("the advice gives a line")
+    lines[(number.to_int() else panic("and its number")) - 1] = text
+    changed = parse(lines.join("\n"))
+    after = too_easy(changed)
+    expect after.all((hazard, score) => risks.get(hazard) is some(before) and before <= score)
+    expect (suggestion.too_easy_before, suggestion.too_easy_after) == (risks.size, after.size)
+    for id, command in changed.commands {
+      expect is_protected(command) or not is_protected(definition.commands[id])
+    }
+
+    match suggestion.reason {
+      :accident(hazard) => {
+        key = (Int(hazard.intent), hazard.harm)
+        expect after.get(key) != risks.get(key)
+      }
+      :weak_confirmation(id) => {
+        expect weak_answers(changed.commands[id]).size < weak_answers(definition.commands[id]).size
+      }
+    }
+
+    definition = changed
+    risks = after
+  }
+}
