@@ -114,10 +114,13 @@ fn Search.try_move(edit self, edit frontier: Frontier, at: Size, move: Move, pla
   is_toward_yes = transition?.is_toward_yes else false
   cost = price(@definition.profile, move, from.has_slipped, is_toward_yes) else return
 
+  // Forgetting a key whose spare press would do nothing lets the many harmless misses share a spot.
+  state = transition?.next else from.state
+  is_worth_doubling = move.pressed() is some(key) and @transitions.has_effect(state, key)
   spot = Spot {
     place,
-    state: transition?.next else from.state,
-    last_hit: move.pressed(),
+    state,
+    last_hit: if is_worth_doubling { move.pressed() } else { none },
     has_slipped: from.has_slipped or move.is_slip(),
   }
 

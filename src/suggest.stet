@@ -1,5 +1,6 @@
 // Chooses replacement keys. Each change is judged by searching again with it and all the earlier
 // ones made, so the suggestions are safe together, and not just one at a time.
+import parallel
 import unicode
 import ./changes {
   Change, Site, all_sites, apply, binding_at, changes_at, is_destructive, is_weak_yes,
@@ -30,14 +31,16 @@ pub fn Plan.too_easy_count(self) -> Int { @risks.size }
 
 fn hazard_of(route: Route) -> Hazard { Hazard { intent: route.intents[0], harm: route.harm } }
 
+fn score_in(risks: Risks, hazard: Hazard) -> Int? { risks.get(hazard)?.effort.score }
+
 // The risks from these intents once `changed` is in use, or none if one is new or has got easier.
 fn Plan.risks_if_no_worse(self, changed: Definition, intents: [IntentId]) -> Risks? {
   var search = Search(changed), risks = Risks()
   for intent in intents {
     for route in search.routes_from(intent, changed.safe) {
       hazard = hazard_of(route)
-      before = try @risks.get(hazard)
-      if route.effort.score < before.effort.score { return none }
+      before = try score_in(@risks, hazard)
+      if route.effort.score < before { return none }
       risks[hazard] = route
     }
   }
@@ -99,14 +102,16 @@ fn Plan.assess(
   avoided: Set<KeyId>,
 ) -> Candidate? {
   changed = try apply(@definition, change)
-  risks = try @risks_if_no_worse(changed, intents)
 
+  // Most changes don't help, and a search from one intent is enough to see that.
   var is_partial = false
-  if reason is :accident(hazard) and risks.get(hazard) is some(route) {
-    if @risks.get(hazard)?.effort.score == route.effort.score { return none }
-    is_partial = true
+  if reason is :accident(hazard) {
+    own_risks = try @risks_if_no_worse(changed, [hazard.intent])
+    if score_in(own_risks, hazard) == score_in(@risks, hazard) { return none }
+    is_partial = own_risks.has(hazard)
   }
 
+  risks = try @risks_if_no_worse(changed, intents)
   Candidate {
     change,
     is_partial,
@@ -128,7 +133,8 @@ fn Plan.candidates(self, reason: Reason, sites: [Site]) -> List<Candidate> {
 
     avoided = keys_to_avoid(@definition, site)
     changes = changes_at(@definition, site)
-    candidates.append(changes.filter_map(change => @assess(change, reason, intents, avoided)))
+    assessed = parallel.map(changes, change => @assess(change, reason, intents, avoided))
+    candidates.append(assessed.filter_map(candidate => candidate))
   }
 
   candidates.sort_by(candidate => candidate.rank())

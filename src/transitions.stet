@@ -51,3 +51,8 @@ pub fn Transitions.follow(edit self, from: StateId, key: KeyId) -> Transition {
   @rows[from].by_key[key] = transition
   transition
 }
+
+pub fn Transitions.has_effect(edit self, state: StateId, key: KeyId) -> Bool {
+  transition = @follow(state, key)
+  transition.next != state or transition.harm is not none
+}

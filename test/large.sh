@@ -1,0 +1,30 @@
+#!/bin/sh
+# Checks a set of 500 commands in 10 modes, which is far more than one person would learn.
+set -eu
+
+{
+  echo 'row 0 1 2 3 4 5 6 7 8 9 0'
+  echo 'row 0.5 q w e r t y u i o p'
+  echo 'row 0.75 a s d f g h j k l'
+  echo 'row 1.25 z x c v b n m'
+  printf 'slip double 2\nslip neighbor 3\nslip drop 4\n'
+  count=0
+  for mode in 0 1 2 3 4 5 6 7 8 9; do
+    echo "mode m$mode"
+    for prefix in '' z; do
+      for key in a b c d e f g h i j k l m n o p q r s t u v w x y; do
+        count=$((count + 1))
+        echo "command c$count: $prefix $key"
+        if [ $((count % 3)) = 0 ]; then echo "then m$((count % 10))"; fi
+        if [ $((count % 7)) = 0 ]; then echo harmful; fi
+        if [ $((count % 14)) = 0 ]; then printf 'yes y\nno n\n'; fi
+      done
+    done
+  done
+} > large.keys
+
+code=0
+"$PROGRAM" large.keys > out || code=$?
+test "$code" = 1
+grep -q '^EASIEST ACCIDENTS (10 of ' out
+grep -q 'Change line ' out
