@@ -73,18 +73,15 @@ type Candidate {
   change: Change,
   is_partial: Bool,  // The accident gets harder, but is still too easy.
   adds_press: Bool,
+  is_named: Bool,    // The key is one like esc, which may already mean something to the person.
   shortfall: i128,   // How far below the safe score the accidents at stake are, in all.
   moves_harm: Bool,  // It makes a key destructive, which an old habit may still reach for.
-  is_special: Bool,  // The key isn't a letter or a digit, so may have a meaning already, like esc.
+  is_symbol: Bool,   // Letters and digits are easier to remember.
   clearance: F64,    // How far the key is from the nearest that it should avoid.
 }
 
-fn Candidate.rank(self) -> (Bool, Bool, i128, Bool, Bool, F64) {
-  (@is_partial, @adds_press, @shortfall, @moves_harm, @is_special, -@clearance)
-}
-
-fn is_letter_or_digit(name: Str) -> Bool {
-  name.char_list() is [c] and (unicode.is_letter(c) or unicode.is_digit(c))
+fn Candidate.rank(self) -> (Bool, Bool, Bool, i128, Bool, Bool, F64) {
+  (@is_partial, @adds_press, @is_named, @shortfall, @moves_harm, @is_symbol, -@clearance)
 }
 
 fn clearance(keyboard: Keyboard, key: KeyId, avoided: Set<KeyId>) -> F64 {
@@ -112,13 +109,15 @@ fn Plan.assess(
   }
 
   risks = try @risks_if_no_worse(changed, intents)
+  name = changed.keyboard.name(change.new_key).char_list()
   Candidate {
     change,
     is_partial,
     adds_press: change.keys.size > binding_at(@definition, change.site).keys.size,
+    is_named: name.size > 1,
     shortfall: risks.map((_, route) => i128(changed.safe - route.effort.score)).sum(),
     moves_harm: is_destructive(changed, change.site),
-    is_special: not is_letter_or_digit(changed.keyboard.name(change.new_key)),
+    is_symbol: not name.all(c => unicode.is_letter(c) or unicode.is_digit(c)),
     clearance: clearance(changed.keyboard, change.new_key, avoided),
   }
 }

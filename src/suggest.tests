@@ -27,6 +27,14 @@ test "a weak confirmation gets a new yes, even if no accident is too easy" {
   expect suggested("slip drop 1; {erase}; yes d; no a", top: 0) == ["d > k"]
 }
 
+test "a key like esc isn't made a yes while a letter will do, even if it would mend more" {
+  definition = define("""
+    row 0 s d gap n gap esc; slip neighbor 1
+    {erase}; yes d; no n; command Star: s
+    """)
+  expect definition.keyboard.spell(make_plan(definition, 0).suggestions[0].change.keys) == "s"
+}
+
 test "a safe set is left alone" {
   expect suggested("slip neighbor 1; {erase}; command Star: k").is_empty()
 }
