@@ -177,6 +177,17 @@ fn describe_suggestion(definition: Definition, suggestion: Suggestion) -> Text {
   "{definition.title(change.site.command)}: {instruction}\n{indented(details)}"
 }
 
+fn conclusion(plan: Plan) -> Text {
+  if plan.suggestions.is_empty() {
+    return "No change of a single key helps with what's shown without making something worse.\n"
+  }
+
+  var text = "Make the changes in order, as each counts on those before it. Then:\n"
+  text += verdict(plan.definition, plan.too_easy_count())
+  if plan.too_easy_count() > 0 { text += "Check the changed file again to see what's left.\n" }
+  text
+}
+
 // `definition` is the one that the plan was made for, with none of its changes.
 pub fn advice(definition: Definition, plan: Plan) -> Text {
   var paragraphs: List<Text> = ["SUGGESTED KEYS\n"]
@@ -184,14 +195,6 @@ pub fn advice(definition: Definition, plan: Plan) -> Text {
     paragraphs.push("{at + 1}. {describe_suggestion(definition, suggestion)}")
   }
 
-  if plan.suggestions.is_empty() {
-    paragraphs.push("No change of one key helps with what's shown. Try adding a confirmation.\n")
-  } else {
-    outcome = verdict(plan.definition, plan.too_easy_count())
-    paragraphs.push(
-      "Make the changes in order, as each counts on those before it. Then:\n{outcome}"
-    )
-  }
-
+  paragraphs.push(conclusion(plan))
   paragraphs.join("\n")
 }

@@ -1,4 +1,5 @@
 import ./parse { parse }
+import ./samples { define }
 import ./search { find_accidents }
 import ./suggest { make_plan }
 import ./worlds { World }
@@ -49,4 +50,13 @@ test "each suggestion leaves a valid file with no accident worse, and the count 
     definition = changed
     risks = after
   }
+}
+
+test "the advice says when it leaves accidents, and when it has nothing to offer" {
+  one_key = "row 0 d; slip double 1; safe 9; unnoticed 0; mode m; command Erase: d; harmful"
+  definition = define(one_key)
+  expect conclusion(make_plan(definition, 1)).ends_with(
+    "1 accident is too easy (scoring less than 9).\nCheck the changed file again to see what's left.\n"
+  )
+  expect conclusion(make_plan(definition, 0)).starts_with("No change of a single key helps")
 }
