@@ -19,3 +19,25 @@
 5. A suggested key never clashes with another, and never makes an accident too easy, or easier if
    it's too easy already.
 6. A mistake in my file is pointed out, and never passes for an all-clear.
+
+## Other rules
+- The person may mean any command in any mode, whether or not another leads there. If it has a
+  confirmation, they may mean to give any of its answers, including a no.
+- One accident is listed for each first intent and each harm: the one with the lowest score, then
+  the fewest commands, then the fewest slips. Further ties go by the order of the file.
+- A press may land on a neighbor and then be doubled. Each spare press is a slip of its own, and is
+  priced by the key that was hit.
+- Later commands are followed only while the computer isn't where the person thinks it is.
+- A harmful command that was meant and only runs late is no accident. What a command acts on isn't
+  known, so deleting the wrong letter after a doubled "next" isn't found.
+- Nothing times out: a half-typed command or a question waits for the next key.
+- A no leaves the person in the same mode.
+- A confirmation that a doubled press can answer fails the check, even on a harmless command.
+- Within a mode, or among a question's answers, no sequence may begin with another. Names of keys
+  and modes are matched exactly, including their case.
+- A file with no keyboard, no slips or no harmful command is refused.
+- A suggestion replaces one key or adds one at the end, and no line is changed twice in one report.
+  Weak confirmations come first. A change that ends the accident is preferred, then one that adds no
+  press, that avoids keys like esc, that mends the most, that moves a harmless command, that uses a
+  letter or a digit, and last the key that's farthest from anything destructive. A destructive key
+  moves as far as it can from every key in use.
