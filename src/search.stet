@@ -115,13 +115,16 @@ fn Search.try_move(edit self, edit frontier: Frontier, at: Size, move: Move, pla
   cost = price(@definition.profile, move, from.has_slipped, is_toward_yes) else return
 
   // Forgetting a key whose spare press would do nothing lets the many harmless misses share a spot.
+  // But as a first slip even that press matters, since it makes doubling into a yes free.
   state = transition?.next else from.state
-  is_worth_doubling = move.pressed() is some(key) and @transitions.has_effect(state, key)
+  has_slipped = from.has_slipped or move.is_slip()
+  is_worth_doubling =
+    move.pressed() is some(key) and (not has_slipped or @transitions.has_effect(state, key))
   spot = Spot {
     place,
     state,
     last_hit: if is_worth_doubling { move.pressed() } else { none },
-    has_slipped: from.has_slipped or move.is_slip(),
+    has_slipped,
   }
 
   var next = Node { ..frontier.visited[at], spot, arrival: (at, :moved(move)) }

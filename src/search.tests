@@ -69,3 +69,8 @@ test "the search ends even if the person never notices" {
   expect found("slip drop 4; unnoticed {Int.max_value()}; {wrong_mode}")[0]
     == "o d y > d y = Erase all 4"
 }
+
+test "a spare press that does nothing is still a slip, so doubling into a yes is free after it" {
+  expect found("slip double s 1; mode m; command Wipe: d; harmful; command Save: s d; yes d; no s")
+    == ["s d d > s s d d d = Wipe 1", "s d s s d d > s d s s s d d d = Wipe 1"]
+}
