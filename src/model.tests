@@ -1,18 +1,15 @@
-// Compares the search with a slow model that tries every placing of a few slips. The model shares
+// Compares the search with a slow model that tries every placing of every slip. The model shares
 // no code with the program.
 import ./parse { parse }
 import ./search { find_accidents }
-import ./worlds { World, least_cost }
+import ./worlds { World }
 
-// This allows up to three slips that have a cost.
-const score_limit = 4 * least_cost
-
-data Computer { mode: Int, asking: Int? = none, typed: List<Int> = [], runs: List<Int> = [] }
+data Computer { mode: Int, asking: Int? = none, typed: List<Int> = [] }
 
 // Every sequence that the computer would take now.
 fn Computer.listening_for(self, world: World) -> List<List<Int>> {
   if @asking is some(id) and world.shortcuts[id].question is some(question) {
-    return question.yes + [question.no]
+    return question.yes + question.no
   }
 
   world.shortcuts.filter(each => each.mode == @mode).map(each => each.keys)
@@ -26,12 +23,12 @@ fn Computer.yes_answers(self, world: World) -> List<List<Int>> {
   }
 }
 
-fn Computer.press(edit self, world: World, key: Int) {
+// Returns the command that it runs, if any.
+fn Computer.press(edit self, world: World, key: Int) -> Int? {
   typed = @typed + [key]
   sequences = @listening_for(world)
-  if sequences.has(typed) {
-    @complete(world, typed)
-  } else if sequences.any(keys => keys.starts_with(typed)) {
+  if sequences.has(typed) { return @complete(world, typed) }
+  if sequences.any(keys => keys.starts_with(typed)) {
     @typed = typed
   } else if @asking is not none or not @typed.is_empty() {
     var rule = world.strays[@mode]
@@ -39,31 +36,62 @@ fn Computer.press(edit self, world: World, key: Int) {
       rule = question.otherwise
     }
 
-    if rule == "ignore" { return }
+    if rule == "ignore" { return none }
     @asking = none
     @typed = []
-    if rule == "restart" { @press(world, key) }
+    if rule == "restart" { return @press(world, key) }
   }
+
+  none
 }
 
-fn Computer.complete(edit self, world: World, typed: List<Int>) {
+fn Computer.complete(edit self, world: World, typed: List<Int>) -> Int? {
   @typed = []
   if @asking is some(id) {
     is_yes = @yes_answers(world).has(typed)
     @asking = none
-    if is_yes { @run(world, id) }
+    if is_yes { return @run(world, id) }
   } else if world.shortcuts.find_where(each => each.mode == @mode and each.keys == typed)
       is some(id) {
-    if world.shortcuts[id].question is none { @run(world, id) } else { @asking = id }
+    if world.shortcuts[id].question is none { return @run(world, id) }
+    @asking = id
   }
+
+  none
 }
 
-fn Computer.run(edit self, world: World, id: Int) {
-  @runs.push(id)
+fn Computer.run(edit self, world: World, id: Int) -> Int {
   @mode = world.shortcuts[id].then
+  id
 }
 
 fn Computer.is_idle(self) -> Bool { @asking is none and @typed.is_empty() }
+
+// The row of a key, and each mark of a ruler in half keys that it reaches.
+fn footprint(world: World, key: Int) -> (Int, List<Int>) {
+  for number, row in world.rows {
+    at = row.cells.find_where(cell => cell.key == key) else continue
+    left = row.indent + row.cells[..at].sum(cell => cell.width)
+    return (number, List.filled_by(row.cells[at].width + 1, mark => left + mark))
+  }
+
+  panic("each key is in a row")
+}
+
+fn slip_cost(world: World, kind: Str, key: Int) -> Int? {
+  world.slips.get("{kind} k{key}") else world.slips.get(kind)
+}
+
+fn miss_cost(world: World, key: Int, other: Int) -> Int? {
+  if world.slips.get("neighbor k{key} k{other}") is some(cost) { return cost }
+  (row, marks) = footprint(world, key)
+  (other_row, other_marks) = footprint(world, other)
+  is_touching = other_row - 1 <= row <= other_row + 1 and marks.any(mark => other_marks.has(mark))
+  if other != key and is_touching { slip_cost(world, "neighbor", key) } else { none }
+}
+
+// What one key's slips cost. `misses` has an entry for each key that might be hit in its place.
+data Costs { double: Int?, drop: Int?, misses: List<Int?> }
 
 // `meant` is given the presses that the person means, and `real` the ones that they make.
 data Trial {
@@ -72,74 +100,112 @@ data Trial {
   real: Computer,
   first_keys: List<Int> = [],
   finished: Int = 0,
-  score: Int = 0,
+  extra: Int = 0,  // How many more times the harm has run than was meant.
 }
 
-// By the first intent's mode and keys, and the harm.
-type Scores = Map<(Int, List<Int>, Int), Int>
+data Bill { score: Int = 0, slips: Int = 0 }
 
-fn try_next_key(world: World, before: Trial, edit scores: Scores) {
-  for key in 0..world.key_count {
+Bill is Ordered
+
+fn Bill.plus(self, cost: Int) -> Bill { Bill { score: @score + cost, slips: @slips + 1 } }
+
+// The lowest (score, commands, slips), by the first intent's mode and keys, and the harm.
+type Efforts = Map<(Int, List<Int>, Int), (Int, Int, Int)>
+
+// Looks for the ways to one harm. It gives up on a trial only if it has had the very same one for
+// no more, so there's no limit on the number of slips.
+data Hunt {
+  world: World,
+  harm: Int,
+  costs: List<Costs>,
+  seen: Map<(Trial, Int?, Bool), Bill> = Map(),
+  found: Efforts = Map(),
+}
+
+fn Hunt.try_next_key(edit self, before: Trial, bill: Bill) {
+  sequences = before.meant.listening_for(@world)
+  for key in 0..@world.key_count {
     typed = before.meant.typed + [key]
-    if not before.meant.listening_for(world).any(keys => keys.starts_with(typed)) { continue }
+    if not sequences.any(keys => keys.starts_with(typed)) { continue }
 
     var trial = before
-    trial.meant.press(world, key)
+    if trial.meant.press(@world, key) == @harm { trial.extra -= 1 }
     if trial.finished == 0 { trial.first_keys.push(key) }
-    after_key(world, Trial { ..trial, score: trial.score + world.drop }, edit scores)
-    hit(world, trial, key, edit scores)
-    for other in [key - 1, key + 1] {
-      if not 0 <= other < world.key_count { continue }
-      hit(world, Trial { ..trial, score: trial.score + world.neighbor }, other, edit scores)
+    @hit(trial, key, bill)
+    if @costs[key].drop is some(cost) { @after_key(trial, none, bill.plus(cost)) }
+    for other in 0..@world.key_count {
+      if @costs[key].misses[other] is some(cost) { @hit(trial, other, bill.plus(cost)) }
     }
   }
 }
 
-// Presses the key once, twice and so on.
-fn hit(world: World, take trial: Trial, key: Int, edit scores: Scores) {
-  while trial.score < score_limit {
-    trial.real.press(world, key)
-    after_key(world, trial, edit scores)
-    typed = trial.real.typed + [key]
-    is_free = trial.score > 0 and trial.real.yes_answers(world).any(keys => keys.starts_with(typed))
-    if not is_free { trial.score += world.double }
+fn Hunt.hit(edit self, take trial: Trial, key: Int, bill: Bill) {
+  // What's being typed can make up for one extra run at most, so two are as good as more.
+  if trial.real.press(@world, key) == @harm { trial.extra = min(trial.extra + 1, 2) }
+  @after_key(trial, key, bill)
+}
+
+fn Hunt.after_key(edit self, trial: Trial, last_hit: Int?, bill: Bill) {
+  situation = (trial, last_hit, bill.slips > 0)
+  if @seen.get(situation) is some(earlier) and earlier <= bill { return }
+  @seen[situation] = bill
+
+  if not trial.meant.is_idle() {
+    @try_next_key(trial, bill)
+  } else if trial.extra > 0 {
+    effort = (bill.score, trial.finished + 1, bill.slips)
+    edit best = @found.get_or_insert((trial.start, trial.first_keys, @harm), effort)
+    best = min(best, effort)
+  } else if trial.finished < @world.unnoticed and trial.real != trial.meant {
+    @try_next_key(Trial { ..trial, finished: trial.finished + 1 }, bill)
+  }
+
+  key = last_hit else return
+  typed = trial.real.typed + [key]
+  if bill.slips > 0 and trial.real.yes_answers(@world).any(keys => keys.starts_with(typed)) {
+    @hit(trial, key, bill.plus(0))
+  } else if @costs[key].double is some(cost) {
+    @hit(trial, key, bill.plus(cost))
   }
 }
 
-fn after_key(world: World, trial: Trial, edit scores: Scores) {
-  if trial.score >= score_limit { return }
-  if not trial.meant.is_idle() { return try_next_key(world, trial, edit scores) }
-
-  for id in trial.real.runs {
-    is_extra = trial.real.runs.count(run => run == id) > trial.meant.runs.count(run => run == id)
-    if world.shortcuts[id].is_harmful and is_extra {
-      edit best = scores.get_or_insert((trial.start, trial.first_keys, id), trial.score)
-      best = min(best, trial.score)
-    }
-  }
-
-  is_in_step = trial.real.is_idle() and trial.real.mode == trial.meant.mode
-  if trial.finished < world.unnoticed and not is_in_step {
-    try_next_key(world, Trial { ..trial, finished: trial.finished + 1 }, edit scores)
-  }
-}
-
-test "the search finds the same accidents and scores as trying every slip" {
-  set_time_limit(120s)
-  world = World(each(0..300), 4)
-  var expected = Scores()
-  for mode in 0..world.strays.size {
-    trial = Trial { start: mode, meant: Computer { mode }, real: Computer { mode } }
-    try_next_key(world, trial, edit expected)
-  }
-
-  accidents = find_accidents(parse(world.source()))
-  expect accidents.map(accident => accident.score).is_sorted()
-
-  within_limit = accidents.filter(accident => accident.score < score_limit)
-  expect within_limit.size == expected.size
-  expect expected == Map.of(within_limit, accident => {
-    first = accident.intents[0]
-    ((Int(first.from), first.keys.map(key => Int(key)), Int(accident.harm)), accident.score)
+pub fn easiest_accidents(world: World) -> Efforts {
+  costs = List.filled_by(world.key_count, key => Costs {
+    double: slip_cost(world, "double", key),
+    drop: slip_cost(world, "drop", key),
+    misses: List.filled_by(world.key_count, other => miss_cost(world, key, other)),
   })
+
+  var efforts = Efforts()
+  for harm, shortcut in world.shortcuts {
+    if not shortcut.is_harmful { continue }
+    var hunt = Hunt { world, harm, costs, found: efforts }
+    for mode in 0..world.strays.size {
+      trial = Trial { start: mode, meant: Computer { mode }, real: Computer { mode } }
+      hunt.try_next_key(trial, Bill {})
+    }
+
+    efforts = hunt.found
+  }
+
+  efforts
+}
+
+fn compare_with_search(world: World) {
+  expected = easiest_accidents(world)
+  found = find_accidents(parse(world.source())).map(accident => {
+    first = accident.intents[0]
+    effort = (accident.score, Int(accident.intents.size), accident.slip_count())
+    ((Int(first.from), first.keys.map(key => Int(key)), Int(accident.harm)), effort)
+  })
+
+  expect Map.of_pairs(found) == expected
+  expect found.size == expected.size
+  expect found.map(((_, effort)) => effort).is_sorted()
+}
+
+test "the search finds the same accidents as trying every slip, and ranks them the same" {
+  set_time_limit(120s)
+  seed = each(0..600)
+  compare_with_search(World(seed, 2 + seed % 4))
 }

@@ -1,22 +1,56 @@
-// Small random command sets. They have few keys, in one row, so that sequences often collide.
+// Small random command sets. They have few keys, so that sequences often collide.
 import random
 
-pub data Question { yes: List<List<Int>>, no: List<Int>, otherwise: Text }
+// Lengths are in half keys. A cell with no key is a gap.
+pub data Cell { key: Int?, width: Int }
+pub data Row { indent: Int, cells: List<Cell> }
+
+pub data Question { yes: List<List<Int>>, no: List<List<Int>>, otherwise: Text }
 
 pub data Shortcut { mode: Int, keys: List<Int>, is_harmful: Bool, then: Int, question: Question? }
 
-// `strays` has each mode's rule for stray keys.
 pub data World {
   key_count: Int,
-  double: Int,
-  drop: Int,
-  neighbor: Int,
+  rows: List<Row>,
+  slips: Map<Text, Int>,  // Each cost by the words before it, such as "neighbor k0 k2".
+  safe: Int?,
   unnoticed: Int,
-  strays: List<Text>,
+  strays: List<Text>,  // Each mode's rule for stray keys.
   shortcuts: List<Shortcut>,
 }
 
-pub const least_cost = 3
+fn any_rows(edit rng: random.Rng, key_count: Int) -> List<Row> {
+  var rows = List<Row>()
+  for key in 0..key_count {
+    if rows.is_empty() or rng.below(3) == 0 { rows.push(Row { indent: rng.below(4), cells: [] }) }
+    edit cells = rows[rows.size - 1].cells
+    if rng.below(6) == 0 { cells.push(Cell { key: none, width: 1 + rng.below(2) }) }
+    cells.push(Cell { key, width: [2, 2, 2, 1, 5][rng.below(5)] })
+  }
+
+  rows
+}
+
+// A kind of slip may be left out, and a key or a pair may have a cost of its own, in any order.
+fn any_slips(edit rng: random.Rng, key_count: Int) -> Map<Text, Int> {
+  var slips = List<Text>()
+  while slips.is_empty() {
+    for kind in ["double", "drop", "neighbor"] {
+      if rng.below(4) == 0 { continue }
+      if rng.below(3) != 0 { slips.push(kind) }
+      for key in 0..key_count {
+        if rng.below(3) == 0 { slips.push("{kind} k{key}") }
+        other = rng.below(2 * key_count)
+        if kind == "neighbor" and other < key_count and other != key {
+          slips.push("{kind} k{key} k{other}")
+        }
+      }
+    }
+  }
+
+  rng.shuffle(edit slips)
+  Map.of(slips, slip => (slip, 1 + rng.below(5)))
+}
 
 fn any_stray(edit rng: random.Rng) -> Text { ["ignore", "cancel", "restart"][rng.below(3)] }
 
@@ -24,56 +58,64 @@ fn any_stray(edit rng: random.Rng) -> Text { ["ignore", "cancel", "restart"][rng
 fn any_sequences(edit rng: random.Rng, key_count: Int, count: Int) -> List<List<Int>> {
   var sequences = List<List<Int>>()
   while sequences.size < count {
-    size = [1, 1, 2][rng.below(3)]
+    size = [1, 1, 1, 2, 2, 3][rng.below(6)]
     keys = List.filled_by(size, _ => Int(rng.below(key_count)))
-    if not sequences.any(other => other.starts_with(keys) or keys.starts_with(other)) {
-      sequences.push(keys)
-    }
+
+    // The older one goes, since short ones could leave no room for another.
+    sequences.retain(other => not other.starts_with(keys) and not keys.starts_with(other))
+    sequences.push(keys)
   }
 
   sequences
 }
 
 fn any_question(edit rng: random.Rng, key_count: Int) -> Question? {
-  if rng.below(3) != 0 { return none }
-  count = 2 + rng.below(2)
+  if rng.below(2) == 0 { return none }
+  yes_count = 1 + rng.below(2)
+  count = yes_count + 1 + rng.below(2)
   answers = any_sequences(edit rng, key_count, count)
-  Question { yes: answers[1..], no: answers[0], otherwise: any_stray(edit rng) }
+  Question { yes: answers[..yes_count], no: answers[yes_count..], otherwise: any_stray(edit rng) }
 }
 
 pub fn World.new(seed: Int, key_count: Int) -> World {
   var rng = random.new(seed), shortcuts = List<Shortcut>()
-  for mode in 0..2 {
+  mode_count = [1, 2, 2, 3][rng.below(4)]
+  for mode in 0..mode_count {
     count = 1 + rng.below(3)
     for keys in any_sequences(edit rng, key_count, count) {
       is_harmful = shortcuts.is_empty() or rng.below(3) == 0
       question = any_question(edit rng, key_count)
-      shortcuts.push(Shortcut { mode, keys, is_harmful, then: rng.below(2), question })
+      shortcuts.push(Shortcut { mode, keys, is_harmful, then: rng.below(mode_count), question })
     }
   }
 
   World {
     key_count,
-    double: least_cost + rng.below(3),
-    drop: least_cost + rng.below(3),
-    neighbor: least_cost + rng.below(3),
+    rows: any_rows(edit rng, key_count),
+    slips: any_slips(edit rng, key_count),
+    safe: if rng.below(2) == 0 { 1 + rng.below(8) } else { none },
     unnoticed: rng.below(3),
-    strays: List.filled_by(2, _ => any_stray(edit rng)),
+    strays: List.filled_by(mode_count, _ => any_stray(edit rng)),
     shortcuts,
   }
 }
 
-fn spell(keys: [Int]) -> Text { keys.map(key => "k{key}").join(" ") }
+pub fn spell(keys: [Int]) -> Text { keys.map(key => "k{key}").join(" ") }
+
+fn in_keys(halves: Int) -> F64 { F64(halves) / 2.0 }
+
+fn Cell.word(self) -> Text {
+  name = if @key is some(key) { "k{key}" } else { "gap" }
+  if @width == 2 { name } else { "{name}:{in_keys(@width)}" }
+}
 
 // The definition file.
 pub fn World.source(self) -> Text {
-  var lines: List<Text> = [
-    "row 0 {spell(List.filled_by(@key_count, key => Int(key)))}",
-    "slip double {@double}",
-    "slip drop {@drop}",
-    "slip neighbor {@neighbor}",
-    "unnoticed {@unnoticed}",
-  ]
+  var lines =
+    @rows.map(row => "row {in_keys(row.indent)} {row.cells.map(cell => cell.word()).join(" ")}")
+  for slip, cost in @slips { lines.push("slip {slip} {cost}") }
+  if @safe is some(safe) { lines.push("safe {safe}") }
+  lines.push("unnoticed {@unnoticed}")
   for mode, stray in @strays {
     lines.push("mode m{mode}\nstray {stray}")
     for id, shortcut in @shortcuts {
@@ -82,7 +124,8 @@ pub fn World.source(self) -> Text {
       if shortcut.is_harmful { lines.push("harmful") }
       question = shortcut.question else continue
       for answer in question.yes { lines.push("yes {spell(answer)}") }
-      lines.push("no {spell(question.no)}\notherwise {question.otherwise}")
+      for answer in question.no { lines.push("no {spell(answer)}") }
+      lines.push("otherwise {question.otherwise}")
     }
   }
 
