@@ -5,8 +5,10 @@
   person has slipped, a doubled press that goes toward a confirmation's yes is listed at a cost of
   0, even if their file gives no doubled presses. The other reading, that it costs what any doubled
   press does, would let that confirmation make an accident look harder.
-- **Can a doubled press answer `y y`?** Taken as yes, so that's reported as no protection too. An
-  accident still has to account for the first `y`.
+- **Can a doubled press answer `y y`, or `a y y`?** Taken as yes: a confirmation is no protection
+  if a spare press can be the one that runs the command. An accident still has to account for the
+  earlier keys. `y y a` ends on a fresh press, so it counts as protection, even beside `no y a`. The
+  doubled press that turns that no into a yes is listed as an accident.
 - **Is a neighboring press made in place of the intended one, or as well?** In place of it.
   Pressing two keys with one finger isn't looked for.
 

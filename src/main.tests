@@ -93,6 +93,13 @@ test "a weak confirmation is never an all-clear, whatever the scores" with scena
   })
 }
 
+test "a yes that ends with one key twice is no protection, however it begins" with scenarios {
+  with_file("safe 1\n{hand}command Erase: d\nharmful\nyes a y y\nno a y n", () => {
+    run = run_command("ann.keys")
+    expect run.exit_code == 1 and run.stdout.contains("NO PROTECTION: doubling gives 'a y y'")
+  })
+}
+
 test "a file that can't be read or understood exits with 2" with scenarios {
   with_file(hand + "command Erase: q", () => {
     write_file("empty", "")

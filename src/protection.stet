@@ -3,11 +3,10 @@ import ./definition { Binding, Command, CommandId, Definition }
 import ./keyboard { KeyId }
 import ./machine { State, press }
 
-// An answer is weak if it's one key over and over, or the key that asks the question.
+// An answer is weak if its last key repeats the one before, which may be the key that asks.
 pub fn is_weak(command: Command, answer: Binding) -> Bool {
-  first = answer.keys[0]
-  answer.keys.all(key => key == first)
-    and (answer.keys.size > 1 or command.binding.keys.last() == first)
+  before_last = answer.keys.get(answer.keys.size - 2) else command.binding.keys.last()
+  answer.keys.last() == before_last
 }
 
 pub fn weak_answers(command: Command) -> List<Binding> {
@@ -68,4 +67,20 @@ pub fn doubled_answer_confirms(definition: Definition, id: CommandId, key: KeyId
 
   asked = State { mode: definition.commands[id].mode, question: id }
   press(definition, press(definition, asked, key).next, key).effect == :ran(id)
+}
+
+// Whatever has been typed, and whichever key is doubled, the spare press never runs a command whose
+// confirmation counts as protection.
+pub proof fn no_spare_press_confirms(
+  definition: Definition,
+  id: CommandId,
+  before: State,
+  key: KeyId,
+) {
+  require Int(id) < definition.commands.size, is_protected(definition.commands[id])
+
+  claim if press(definition, before, key) returns first
+      and press(definition, first.next, key) returns spare {
+    spare.effect != :ran(id)
+  }
 }

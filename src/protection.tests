@@ -6,12 +6,12 @@ fn erasing(keys: Str, confirmation: Str) -> Definition {
 }
 
 test "a confirmation that a doubled press can answer is no protection" {
-  answers = each("yes d", "yes d d d", "yes y y", "yes y; yes d")
+  answers = each("yes d", "yes d d d", "yes y y", "yes y; yes d", "yes x y y")
   expect not is_protected(erasing("x d", "{answers}; no n").commands[0])
 }
 
 test "a confirmation that takes a fresh key is protection" {
-  answers = each("yes y; no n", "yes x; no n", "yes d y; no n", "yes y; no d")
+  answers = each("yes y; no n", "yes x; no n", "yes d y; no n", "yes y; no d", "yes y y x; no n")
   expect is_protected(erasing("x d", answers).commands[0])
 }
 
