@@ -24,7 +24,16 @@ pub fn Keyboard.name(self, key: KeyId) -> Str { @caps[key].name }
 // Writes a sequence of keys as a definition file does.
 pub fn Keyboard.spell(self, keys: [KeyId]) -> Text { keys.map(key => @name(key)).join(" ") }
 
+// Two keys are neighbors unless a row or some space lies between them.
+pub spec fn Keyboard.are_neighbors(self, key: KeyId, other: KeyId) -> Bool {
+  a = @caps.get(Int(key)) else return false
+  b = @caps.get(Int(other)) else return false
+  key != other and a.row - 1 <= b.row <= a.row + 1 and max(a.left, b.left) <= min(a.right, b.right)
+}
+
 pub fn Keyboard.neighbors(self, key: KeyId) -> List<KeyId> {
+  claim every other: KeyId { result.has(other) == @are_neighbors(key, other) }
+
   @keys().filter(other => other != key and @caps[key].touches(@caps[other]))
 }
 

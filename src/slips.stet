@@ -32,28 +32,95 @@ pub fn Move.is_slip(self) -> Bool { self is not :exact(_) }
 // Gives a cost to a kind of slip: on every key, on one key, or from one key to one other.
 pub data Rule { kind: Kind, keys: List<KeyId>, cost: Cost }
 
+// The cost on the line that names just these keys. A file has at most one such line.
+spec fn line_cost(rules: [Rule], kind: Kind, keys: [KeyId]) -> Cost? {
+  rules.first_where(rule => rule.kind == kind and rule.keys == keys)?.cost
+}
+
+spec fn key_cost(rules: [Rule], kind: Kind, key: KeyId) -> Cost? {
+  line_cost(rules, kind, [key]) else line_cost(rules, kind, [])
+}
+
+// What a file's `slip` lines say that a move costs, or none if this person doesn't make it.
+pub spec fn listed_cost(keyboard: Keyboard, rules: [Rule], move: Move) -> Size? {
+  match move {
+    :exact(_) => 0
+    :drop(key) => try key_cost(rules, :drop, key)
+    :double(key) => try key_cost(rules, :double, key)
+    :neighbor(key, other) => {
+      if Int(other) >= keyboard.caps.size { return none }
+      if line_cost(rules, :neighbor, [key, other]) is some(cost) { return cost }
+      if keyboard.are_neighbors(key, other) { try key_cost(rules, :neighbor, key) } else { none }
+    }
+  }
+}
+
 pub data Priced { move: Move, cost: Size }
 
 // `attempts` has each way that aiming at the key can turn out.
 type Tendency { attempts: List<Priced>, double: Cost? }
 
-pub type Profile { tendencies: SideTable<KeyId, Tendency> }
+spec fn Tendency.is_as_listed(self, keyboard: Keyboard, rules: [Rule], key: KeyId) -> Bool {
+  @double == key_cost(rules, :double, key)
+    and every attempt in @attempts {
+      attempt.move.meant() == key and listed_cost(keyboard, rules, attempt.move) == attempt.cost
+    }
+    and every move: Move {
+      if move.meant() == key and listed_cost(keyboard, rules, move) is not none {
+        any attempt in @attempts { attempt.move == move }
+      }
+    }
+}
+
+// The costs, worked out once for each key.
+pub type Profile {
+  pub readonly keyboard: ProofOnly<Keyboard>,
+  pub readonly rules: ProofOnly<List<Rule>>,
+  tendencies: SideTable<KeyId, Tendency>,
+}
+  claim @tendencies.items.size == @keyboard.caps.size
+  claim every key: KeyId {
+    if @tendencies.get(key) is some(tendency) { tendency.is_as_listed(@keyboard, @rules, key) }
+  }
 
 // Of the rules that fit a slip, the one that names the most keys applies.
 fn rule_for(rules: [Rule], kind: Kind, keys: [KeyId]) -> Rule? {
+  claim if result is some(rule) {
+    keys.starts_with(rule.keys) and line_cost(rules, kind, rule.keys) == rule.cost
+  }
+
+  claim every other in rules {
+    if other.kind == kind and keys.starts_with(other.keys) {
+      result is some(rule) and other.keys.size <= rule.keys.size
+    }
+  }
+
   rules
     .filter(rule => rule.kind == kind and keys.starts_with(rule.keys))
     .max_by(rule => rule.keys.size)
 }
 
 fn tendency_of(keyboard: Keyboard, rules: [Rule], key: KeyId) -> Tendency {
+  claim result.is_as_listed(keyboard, rules, key)
+
   var attempts: List<Priced> = [Priced { move: :exact(key), cost: 0 }]
   if rule_for(rules, :drop, [key]) is some(rule) {
     attempts.push(Priced { move: :drop(key), cost: rule.cost })
   }
 
   neighbors = keyboard.neighbors(key)
-  for other in keyboard.keys() {
+  for at, other in keyboard.keys() {
+    invariant every attempt in attempts {
+      attempt.move.meant() == key and listed_cost(keyboard, rules, attempt.move) == attempt.cost
+    }
+
+    invariant every move: Move {
+      is_to_come = move is :neighbor(_, hit) and Int(hit) >= at
+      if move.meant() == key and listed_cost(keyboard, rules, move) is not none and not is_to_come {
+        any attempt in attempts { attempt.move == move }
+      }
+    }
+
     rule = rule_for(rules, :neighbor, [key, other]) else continue
 
     // A helper who names both keys has seen it happen, so they needn't touch.
@@ -66,15 +133,30 @@ fn tendency_of(keyboard: Keyboard, rules: [Rule], key: KeyId) -> Tendency {
 }
 
 pub fn Profile.new(keyboard: Keyboard, rules: [Rule]) -> Profile {
+  claim result.keyboard == keyboard and result.rules == rules
+
   Profile {
+    keyboard: proof_only(keyboard),
+    rules: proof_only(rules),
     tendencies: SideTable { items: keyboard.keys().map(key => tendency_of(keyboard, rules, key)) },
   }
 }
 
-pub fn Profile.attempts(self, key: KeyId) -> [Priced] { @tendencies[key].attempts }
+pub fn Profile.attempts(self, key: KeyId) -> [Priced] {
+  claim every move: Move {
+    if move.meant() == key and listed_cost(@keyboard, @rules, move) is not none {
+      any attempt in result { attempt.move == move }
+    }
+  }
+
+  @tendencies[key].attempts
+}
 
 // Returns none for a slip that this person doesn't make.
 pub fn Profile.cost(self, move: Move) -> Size? {
+  // Each slip costs what the file gives for it, and no other slip is made.
+  claim result == listed_cost(@keyboard, @rules, move)
+
   match move {
     :double(key) => try @tendencies[key].double
     :exact(key) | :drop(key) | :neighbor(key, _) =>
