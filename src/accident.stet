@@ -2,9 +2,9 @@
 // report says about an accident rests on the search.
 import ./definition { CommandId, Definition }
 import ./intents { Intent }
-import ./machine { Effect, State, press }
-import ./protection { goes_toward_yes }
-import ./slips { Move, Profile }
+import ./machine { Effect, State, press, response_to }
+import ./protection { goes_toward_yes, is_part_of_yes }
+import ./slips { Move, Profile, listed_cost }
 
 // A dropped press has no effect.
 pub data Step { move: Move, cost: Size, effect: Effect? }
@@ -25,6 +25,41 @@ pub type Accident {
   // The harm is done more often than it was meant.
   claim @steps.count(step => step.effect == :ran(@harm)) > @intents.count(each => each.runs(@harm))
 
+// What a move should add to a score: its cost in the file, or nothing if it's a spare press that
+// goes toward a yes after an earlier slip.
+pub spec fn cost_due(definition: Definition, state: State, has_slipped: Bool, move: Move) -> Size? {
+  if move is :double(key) and has_slipped and is_part_of_yes(definition, state, key) { return 0 }
+  listed_cost(definition.profile.keyboard, definition.profile.rules, move)
+}
+
+// Where these steps leave the computer, or none if one of them says something untrue.
+pub spec fn state_after(definition: Definition, start: State, steps: [Step]) -> State? {
+  step = steps.last() else return start
+  earlier = steps[..steps.size - 1]
+  state = try state_after(definition, start, earlier)
+
+  has_slipped = earlier.any(each => each.move is not :exact(_))
+  if cost_due(definition, state, has_slipped, step.move) != step.cost { return none }
+
+  // A spare press repeats the key that was just hit.
+  if step.move is :double(key) and (try earlier.last()).move.pressed() != key { return none }
+
+  // The effect is what the computer does with the press.
+  key = step.move.pressed() else return if step.effect is none { state } else { none }
+  response = try response_to(definition, state, key)
+  if step.effect == response.effect { response.next } else { none }
+}
+
+// Whether this could really happen to the person, and would do harm.
+pub spec fn Accident.is_true_of(self, definition: Definition) -> Bool {
+  definition.commands.get(Int(@harm)) is some(command)
+    and command.is_harmful
+    and every intent in @intents { intent.is_in(definition) }
+    and follow_each_other(@intents)
+    and @intents.first() is some(first)
+    and state_after(definition, State { mode: first.from }, @steps) is not none
+}
+
 pub fn Accident.slip_count(self) -> Int { @steps.count(step => step.move.is_slip()) }
 
 // What a move adds to a score, or none if this person doesn't make it. `is_toward_yes` says whether
@@ -42,11 +77,7 @@ pub fn price(profile: Profile, move: Move, has_slipped: Bool, is_toward_yes: Boo
 }
 
 fn follow_each_other(intents: [Intent]) -> Bool {
-  for at in 1..intents.size {
-    if intents[at].from != intents[at - 1].to { return false }
-  }
-
-  true
+  every at in 1..intents.size { intents[at].from == intents[at - 1].to }
 }
 
 // Returns none unless the moves are a way to type the intents that does the harm.
@@ -56,11 +87,20 @@ pub fn Accident.replay(
   moves: [Move],
   harm: CommandId,
 ) -> Accident? {
+  proved require every intent in intents { intent.is_in(definition) }
+
+  claim if result is some(accident) {
+    accident.is_true_of(definition) and accident.intents == intents and accident.harm == harm
+  }
+
   if not definition.commands[harm].is_harmful or not follow_each_other(intents) { return none }
 
   var state = State { mode: (try intents.first()).from }
   var steps = List<Step>(), score = 0, has_slipped = false
   for move in moves {
+    invariant state_after(definition, State { mode: intents[0].from }, steps) == state
+    invariant has_slipped == steps.any(each => each.move is not :exact(_))
+
     if move is :double(key) and (try steps.last()).move.pressed() != key { return none }
 
     is_toward_yes = move.pressed() is some(key) and goes_toward_yes(definition, state, key)

@@ -12,7 +12,24 @@ pub data Intent {
 
 pub fn Intent.runs(self, command: CommandId) -> Bool { @command == command and not @is_refusal }
 
+// Whether this is a command's keys and one of its answers, with the modes before and after.
+pub spec fn Intent.is_in(self, definition: Definition) -> Bool {
+  command = definition.commands.get(Int(@command)) else return false
+  if @from != command.mode or @to != (if @is_refusal { command.mode } else { command.then }) {
+    return false
+  }
+
+  confirmation = command.confirmation else return not @is_refusal and @keys == command.binding.keys
+  answers = if @is_refusal { confirmation.no } else { confirmation.yes }
+  any answer in answers { @keys == command.binding.keys + answer.keys }
+}
+
 fn intents_of(definition: Definition, id: CommandId) -> List<Intent> {
+  claim every intent in result { intent.command == id and intent.is_in(definition) }
+  claim every intent: Intent {
+    if intent.command == id and intent.is_in(definition) { result.has(intent) }
+  }
+
   command = definition.commands[id]
   plain = Intent { command: id, keys: command.binding.keys, from: command.mode, to: command.then }
   confirmation = command.confirmation else return [plain]
@@ -23,5 +40,20 @@ fn intents_of(definition: Definition, id: CommandId) -> List<Intent> {
 
 // The order doesn't depend on the keys, so a position means the same after a suggested change.
 pub fn all_intents(definition: Definition) -> List<Intent> {
-  definition.command_ids().flat_map(id => intents_of(definition, id))
+  // No intent is made up, and none is left out.
+  claim every intent in result { intent.is_in(definition) }
+  claim every intent: Intent {
+    if intent.is_in(definition) { result.has(intent) }
+  }
+
+  var intents = List<Intent>()
+  for at in 0..definition.commands.size {
+    invariant every intent: Intent {
+      if Int(intent.command) < at and intent.is_in(definition) { intents.has(intent) }
+    }
+
+    intents.append(intents_of(definition, CommandId(at)))
+  }
+
+  intents
 }

@@ -82,3 +82,8 @@ pub fn press(definition: Definition, state: State, key: KeyId) -> Response {
     :restart => advance(definition, rest, key) else abandoned
   }
 }
+
+// `press`, for claims about many presses. To a proof, this is none where `press` would panic.
+pub fn response_to(definition: Definition, state: State, key: KeyId) -> Response? {
+  press(definition, state, key)
+}

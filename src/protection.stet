@@ -23,7 +23,16 @@ pub fn is_protected(command: Command) -> Bool {
 }
 
 // Whether the key would begin, continue or finish a yes to the question that's waiting.
+pub spec fn is_part_of_yes(definition: Definition, state: State, key: KeyId) -> Bool {
+  state.question is some(id)
+    and definition.commands.get(Int(id)) is some(command)
+    and command.confirmation is some(confirmation)
+    and any answer in confirmation.yes { (state.typed + [key]).is_prefix_of(answer.keys) }
+}
+
 pub fn goes_toward_yes(definition: Definition, state: State, key: KeyId) -> Bool {
+  claim result == is_part_of_yes(definition, state, key)
+
   id = state.question else return false
   typed = state.typed + [key]
   definition.commands[id].confirmation is some(confirmation)

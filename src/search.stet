@@ -81,11 +81,12 @@ fn Frontier.visit_next(edit self) -> Size? {
 }
 
 pub type Search {
-  definition: read Definition,
+  pub readonly definition: read Definition,
   pub readonly intents: List<Intent>,
   by_mode: SideTable<ModeId, List<IntentId>>,
   transitions: Transitions,
 }
+  claim every intent in @intents { intent.is_in(@definition) }
 
 pub fn Search.new(definition: Definition) -> Search {
   intents = all_intents(definition)
@@ -204,6 +205,7 @@ pub fn Search.all_routes(edit self, below: Int?) -> List<Route> {
 }
 
 pub fn Search.accident(self, route: Route) -> Accident {
+  claim result.is_true_of(@definition)
   claim result.score == route.effort.score
 
   intents = route.intents.map(id => @intents[id])
@@ -215,6 +217,11 @@ pub fn Search.accident(self, route: Route) -> Accident {
 
 // The easiest accident for each intent and each harm that it can turn into.
 pub fn find_accidents(definition: Definition) -> List<Accident> {
+  claim every accident in result { accident.is_true_of(definition) }
+
+  // The easiest come first.
+  claim every at in 1..result.size { result[at - 1].score <= result[at].score }
+
   var search = Search(definition)
   routes = search.all_routes(none)
   routes.map(route => search.accident(route))
