@@ -39,7 +39,36 @@ pub data Definition {
 
 // Two sequences can't be told apart if one begins with the other.
 pub fn Binding.clashes_with(self, other: Binding) -> Bool {
+  claim result == not @is_apart_from(other)
+
   @keys.starts_with(other.keys) or other.keys.starts_with(@keys)
+}
+
+// The same rule for claims: the two differ at a press that both have.
+pub spec fn Binding.is_apart_from(self, other: Binding) -> Bool {
+  both = min(@keys.size, other.keys.size)
+  @keys[..both] != other.keys[..both]
+}
+
+pub spec fn are_apart(bindings: [Binding]) -> Bool {
+  every at, binding in bindings {
+    every earlier in 0..at { bindings[earlier].is_apart_from(binding) }
+  }
+}
+
+pub spec fn Command.has_distinct_answers(self) -> Bool {
+  confirmation = @confirmation else return true
+  are_apart(confirmation.yes + confirmation.no)
+}
+
+// No two commands of a mode clash, and no two answers to a question.
+pub spec fn have_no_clash(commands: [Command]) -> Bool {
+  every at, command in commands {
+    command.has_distinct_answers() and every earlier in 0..at {
+      commands[earlier].mode != command.mode
+        or commands[earlier].binding.is_apart_from(command.binding)
+    }
+  }
 }
 
 // One of a command's bindings: its own keys, or an answer to its question.

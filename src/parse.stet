@@ -1,6 +1,8 @@
 // Reads a definition file. It refuses whatever it can't place, since a line that was skipped could
 // hide an accident.
-import ./definition { Binding, Command, Confirmation, Definition, Mode, ModeId, Stray }
+import ./definition {
+  Binding, Command, Confirmation, Definition, Mode, ModeId, Stray, are_apart, have_no_clash,
+}
 import ./keyboard { Keyboard }
 import ./lines { Keyword, Line, Mistake, Section, sections, single, split }
 import ./preamble { read_keyboard, read_keys, read_rules }
@@ -42,6 +44,8 @@ fn read_binding(keyboard: Keyboard, line: Line, names: [Text]) -> Binding {
 }
 
 fn check_apart(keyboard: Keyboard, bindings: [Binding]) {
+  claim succeeds == are_apart(bindings)
+
   for at, binding in bindings {
     other = bindings[..at].first_where(each => each.clashes_with(binding)) else continue
     clash = "'{keyboard.spell(binding.keys)}' can't be told from '{keyboard.spell(other.keys)}'"
@@ -56,6 +60,8 @@ fn read_answers(keyboard: Keyboard, lines: [Line], keyword: Keyword) -> List<Bin
 }
 
 fn read_confirmation(keyboard: Keyboard, section: Section) -> Confirmation? {
+  claim if succeeds and result is some(found) { are_apart(found.yes + found.no) }
+
   yes = read_answers(keyboard, section.body, :yes)
   no = read_answers(keyboard, section.body, :no)
   otherwise = read_stray(section.body, :otherwise)
@@ -79,6 +85,8 @@ fn find_mode(modes: [Mode], line: Line) -> ModeId {
 }
 
 fn read_command(keyboard: Keyboard, modes: [Mode], mode: ModeId, section: Section) -> Command {
+  claim if succeeds { result.mode == mode and result.has_distinct_answers() }
+
   line = section.heading
   text = line.text()
   (name, some(keys)) = text.cut(':') else fail line.misused()
@@ -98,6 +106,10 @@ fn read_command(keyboard: Keyboard, modes: [Mode], mode: ModeId, section: Sectio
 }
 
 fn read_commands(keyboard: Keyboard, modes: [Mode], mode: ModeId, lines: [Line]) -> List<Command> {
+  claim if succeeds {
+    have_no_clash(result) and every command in result { command.mode == mode }
+  }
+
   (settings, command_sections) = sections(lines, :command)
   check_place(settings, :mode)
   var commands = List<Command>()
@@ -131,6 +143,19 @@ fn read_modes(mode_sections: [Section]) -> List<Mode> {
 }
 
 pub fn parse(source: Str) -> Definition {
+  // A file is refused if its keys clash, or if it has nothing harmful.
+  claim if succeeds { have_no_clash(result.commands) }
+  claim if succeeds {
+    any command in result.commands { command.is_harmful }
+  }
+
+  // Slips are priced by this file's own keyboard and `slip` lines.
+  claim if succeeds {
+    result.profile.keyboard == result.keyboard
+      and last read_rules returned listed
+      and result.profile.rules == listed
+  }
+
   (top, mode_sections) = sections(split(source), :mode)
   check_place(top, :top)
   keyboard = read_keyboard(top)
@@ -143,6 +168,8 @@ pub fn parse(source: Str) -> Definition {
   modes = read_modes(mode_sections)
   var commands = List<Command>()
   for at, section in mode_sections {
+    invariant have_no_clash(commands), every command in commands { Int(command.mode) < at }
+
     commands.append(read_commands(keyboard, modes, ModeId(at), section.body))
   }
 
