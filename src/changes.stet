@@ -1,5 +1,5 @@
 // The changes of keys that could be suggested, and what a definition is like after one.
-import ./definition { Binding, CommandId, Definition, Slot }
+import ./definition { Binding, Command, CommandId, Definition, Slot, have_no_clash }
 import ./keyboard { KeyId }
 import ./protection { is_weak, weak_answers }
 
@@ -13,7 +13,19 @@ pub fn binding_at(definition: Definition, site: Site) -> read Binding {
   definition.commands[site.command].binding_in(site.slot)
 }
 
+spec fn has_slot(command: Command, slot: Slot) -> Bool {
+  match slot {
+    :keys => true
+    :yes(at) => command.confirmation is some(confirmation) and at < confirmation.yes.size
+    :no(at) => command.confirmation is some(confirmation) and at < confirmation.no.size
+  }
+}
+
 pub fn sites_of(definition: Definition, command: CommandId) -> List<Site> {
+  claim every slot: Slot {
+    if has_slot(definition.commands[command], slot) { result.has(Site { command, slot }) }
+  }
+
   var slots: List<Slot> = [:keys]
   if definition.commands[command].confirmation is some(confirmation) {
     for at in 0..confirmation.yes.size { slots.push(:yes(at)) }
@@ -47,8 +59,20 @@ pub fn changes_at(definition: Definition, site: Site) -> List<Change> {
   changes
 }
 
+spec fn is_rival(definition: Definition, site: Site, other: Site) -> Bool {
+  own = definition.commands.get(Int(site.command)) else return false
+  command = definition.commands.get(Int(other.command)) else return false
+  if other == site or not has_slot(command, other.slot) { return false }
+  if site.slot == :keys { return other.slot == :keys and command.mode == own.mode }
+  other.slot != :keys and other.command == site.command
+}
+
 // The other bindings that the computer listens for at the same time as this one.
 fn rivals(definition: Definition, site: Site) -> List<Site> {
+  claim every other: Site {
+    if is_rival(definition, site, other) { result.has(other) }
+  }
+
   if site.slot != :keys {
     return sites_of(definition, site.command).filter(other => other != site and other.slot != :keys)
   }
@@ -59,12 +83,51 @@ fn rivals(definition: Definition, site: Site) -> List<Site> {
     .map(command => Site { command, slot: :keys })
 }
 
+// Each confirmation is still there, and has no weak yes that it didn't have before.
+pub spec fn are_no_weaker(after: [Command], before: [Command]) -> Bool {
+  after.size == before.size and every at, command in before {
+    if command.confirmation is some(was) {
+      after[at].confirmation is some(now) and every answer in now.yes {
+        if is_weak(after[at], answer) { was.yes.has(answer) and is_weak(command, answer) }
+      }
+    }
+  }
+}
+
 // Returns none if the new keys would clash, or would let a doubled press give a yes.
 pub fn apply(definition: Definition, change: Change) -> Definition? {
+  claim if result is some(changed) { binding_at(changed, change.site).keys == change.keys }
+  claim if result is some(changed) {
+    identical(changed, Definition { ..definition, commands: changed.commands })
+  }
+
+  claim if result is some(changed) { are_no_weaker(changed.commands, definition.commands) }
+  claim if result is some(changed) and have_no_clash(definition.commands) {
+    have_no_clash(changed.commands)
+  }
+
   site = change.site
   binding = Binding { keys: change.keys, line: binding_at(definition, site).line }
   if rivals(definition, site).any(rival => binding_at(definition, rival).clashes_with(binding)) {
     return none
+  }
+
+  prove every other: Site {
+    if is_rival(definition, site, other) { binding_at(definition, other).is_apart_from(binding) }
+  }
+
+  proof if site.slot != :keys and definition.commands[site.command].confirmation is some(question) {
+    prove every at, answer in question.yes {
+      site.slot == :yes(at) or answer.is_apart_from(binding)
+    } by {
+      prove is_rival(definition, site, Site { ..site, slot: :yes(at) })
+    }
+
+    prove every at, answer in question.no {
+      site.slot == :no(at) or answer.is_apart_from(binding)
+    } by {
+      prove is_rival(definition, site, Site { ..site, slot: :no(at) })
+    }
   }
 
   var changed = definition

@@ -3,12 +3,13 @@
 import parallel
 import unicode
 import ./changes {
-  Change, Site, all_sites, apply, binding_at, changes_at, is_destructive, is_weak_yes,
-  keys_to_avoid, sites_of,
+  Change, Site, all_sites, apply, are_no_weaker, binding_at, changes_at, is_destructive,
+  is_weak_yes, keys_to_avoid, sites_of,
 }
-import ./definition { CommandId, Definition }
+import ./definition { CommandId, Definition, have_no_clash }
 import ./intents { all_intents }
 import ./keyboard { Keyboard, KeyId }
+import ./protection { is_protected }
 import ./search { IntentId, Route, Search }
 
 pub data Hazard { intent: IntentId, harm: CommandId }
@@ -20,11 +21,38 @@ pub type Reason = weak_confirmation(CommandId) | accident(Hazard)
 
 pub data Suggestion { change: Change, reason: Reason, too_easy_before: Int, too_easy_after: Int }
 
+// The definition after these changes are made in order, or none if one of them isn't allowed.
+pub spec fn after_following(original: Definition, suggestions: [Suggestion]) -> Definition? {
+  claim if result is some(changed) { are_no_weaker(changed.commands, original.commands) }
+  claim if result is some(changed) and have_no_clash(original.commands) {
+    have_no_clash(changed.commands)
+  }
+
+  last = suggestions.last() else return original
+  apply(try after_following(original, suggestions[..suggestions.size - 1]), last.change)
+}
+
 // `definition` has all the suggested changes made.
 pub type Plan {
+  pub readonly original: ProofOnly<Definition>,
   pub readonly definition: Definition,
   pub readonly suggestions: List<Suggestion> = [],
   risks: Risks,
+}
+  claim after_following(@original, @suggestions) is some(changed)
+    and identical(changed, @definition)
+
+// However many of the suggestions the helper has followed, no keys clash, and every confirmation
+// that was protection still is.
+pub proof fn following_is_safe(plan: Plan, count: Size) {
+  require have_no_clash(plan.original.commands), count <= plan.suggestions.size
+
+  claim after_following(plan.original, plan.suggestions[..count]) is some(changed)
+    and have_no_clash(changed.commands)
+    and are_no_weaker(changed.commands, plan.original.commands)
+    and every at, command in plan.original.commands {
+      if is_protected(command) { is_protected(changed.commands[at]) }
+    }
 }
 
 pub fn Plan.too_easy_count(self) -> Int { @risks.size }
@@ -142,6 +170,8 @@ fn Plan.candidates(self, reason: Reason, sites: [Site]) -> List<Candidate> {
 
 // Makes the best change at one of these sites. Returns false if none helps.
 fn Plan.improve(edit self, reason: Reason, sites: [Site]) -> Bool {
+  claim identical(@original, old @original)
+
   every_intent = List.filled_by(all_intents(@definition).size, id => IntentId(id))
   for candidate in @candidates(reason, sites) {
     change = candidate.change
@@ -172,9 +202,16 @@ fn sites_on(definition: Definition, route: Route) -> List<Site> {
 
 // Mends the weak confirmations, and then those of the `top` easiest accidents that are too easy.
 pub fn make_plan(definition: Definition, top: Size) -> Plan {
+  claim identical(result.original, definition)
+
   var search = Search(definition)
   routes = search.all_routes(definition.safe)
-  var plan = Plan { definition, risks: Map.of(routes, route => (hazard_of(route), route)) }
+  var plan = Plan {
+    original: proof_only(definition),
+    definition,
+    risks: Map.of(routes, route => (hazard_of(route), route)),
+  }
+
   for site in all_sites(definition) {
     if is_weak_yes(definition, site) { _ = plan.improve(:weak_confirmation(site.command), [site]) }
   }
