@@ -52,8 +52,7 @@ pub spec fn state_after(definition: Definition, start: State, steps: [Step]) -> 
 
 // Whether this could really happen to the person, and would do harm.
 pub spec fn Accident.is_true_of(self, definition: Definition) -> Bool {
-  definition.commands.get(Int(@harm)) is some(command)
-    and command.is_harmful
+  definition.is_harmful(@harm)
     and every intent in @intents { intent.is_in(definition) }
     and follow_each_other(@intents)
     and @intents.first() is some(first)

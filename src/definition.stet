@@ -86,6 +86,10 @@ pub fn Definition.command_ids(self) -> List<CommandId> {
   List.filled_by(@commands.size, at => CommandId(at))
 }
 
+pub spec fn Definition.is_harmful(self, id: CommandId) -> Bool {
+  @commands.get(Int(id)) is some(command) and command.is_harmful
+}
+
 // Names are only unique within a mode, so a title has both.
 pub fn Definition.title(self, id: CommandId) -> Text {
   command = @commands[id]
