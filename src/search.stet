@@ -3,12 +3,15 @@
 // This is Dijkstra's search over pairs: where the person thinks they are, and where the computer
 // is. While the two are out of step, the person may go on to any intent of the mode that they think
 // they're in, which is how a spare or missing press spills into what comes next.
+part proofs/search
+
 import ./accident { Accident, price }
 import ./definition { CommandId, Definition, ModeId }
 import ./intents { Intent, all_intents }
 import ./keyboard { KeyId }
 import ./slips { Move }
-import ./transitions { StateId, Transitions }
+import ./transitions { Legend, StateId, Transitions, does_nothing }
+import ./ways { Event, Progress, Way }
 
 // A position in `all_intents`.
 pub type IntentId = Size
@@ -20,6 +23,17 @@ pub Effort is Ordered
 
 // The easiest way from one intent, the first of `intents`, to one harm.
 pub data Route { intents: List<IntentId>, moves: List<Move>, harm: CommandId, effort: Effort }
+
+spec fn Route.is_as_easy_as(self, intents: [Intent], way: Way, score: Int) -> Bool {
+  @intents.first() is some(first)
+    and intents.get(first) == way.first
+    and @harm == way.harm
+    and @effort.score <= score
+}
+
+pub spec fn is_under(score: Int, limit: Int?) -> Bool {
+  if limit is some(bound) { score < bound }
+}
 
 type Place =
   | typing(IntentId, Size)  // With how many of its keys have been aimed at.
@@ -36,9 +50,18 @@ type Node {
   arrival: (Size, Edge)? = none,  // The visited node that this came from, and how.
 }
 
-// Whether `other`, which is at the same spot and no cheaper, can lead to nothing new.
+// Whether `other`, which is at the same spot, can lead to nothing new.
 fn Node.covers(self, other: Node) -> Bool {
-  @effort.intents <= other.effort.intents
+  claim every setting: Setting {
+    every progress: Progress {
+      if result and @spot == other.spot and other.stands_for(setting, progress) {
+        @stands_for(setting, progress)
+      }
+    }
+  }
+
+  @effort.score <= other.effort.score
+    and @effort.intents <= other.effort.intents
     and @wanted.all(
       harm => @wanted.count(each => each == harm) <= other.wanted.count(each => each == harm)
     )
@@ -54,8 +77,19 @@ type Frontier {
   visits: Map<Spot, List<Size>> = Map(),
   easiest: Map<CommandId, Node> = Map(),
 }
+  claim every spot, positions in @visits {
+    every at in positions { at < @visited.size and @visited[at].spot == spot }
+  }
 
 fn Frontier.add(edit self, take node: Node, unwanted_harm: CommandId? = none) {
+  claim @extends(old self) and @visited == old @visited
+  claim if unwanted_harm is some(harm) { @settles(harm, node.effort.score) }
+  claim every setting: Setting {
+    every progress: Progress {
+      if node.stands_for(setting, progress) { @tracks(setting, progress) }
+    }
+  }
+
   if @below is some(limit) and node.effort.score >= limit { return }
   if unwanted_harm is some(harm) {
     edit easiest = @easiest.get_or_insert(harm, node)
@@ -68,7 +102,16 @@ fn Frontier.add(edit self, take node: Node, unwanted_harm: CommandId? = none) {
 
 // Visits the easiest node that's worth it, and returns its position in `visited`.
 fn Frontier.visit_next(edit self) -> Size? {
+  claim @extends(old self)
+  claim if result is some(at) {
+    at == old @visited.size and @visited.size == at + 1 and @visited[..at] == old @visited
+  } else {
+    @visited == old @visited and @queue.items().size == 0
+  }
+
   loop {
+    invariant @extends(old self) and @visited == old @visited
+
     node = try @queue.pop(is_easier)
     edit earlier = @visits.get_or_insert(node.spot, [])
     if earlier.any(at => @visited[at].covers(node)) { continue }
@@ -87,16 +130,24 @@ pub type Search {
   transitions: Transitions,
 }
   claim every intent in @intents { intent.is_in(@definition) }
+  claim every intent: Intent {
+    if intent.is_in(@definition) { @intents.has(intent) }
+  }
+  claim every id, intent in @intents { @by_mode.get(intent.from) is some(ids) and ids.has(id) }
+  claim identical(@transitions.definition, @definition)
 
 pub fn Search.new(definition: Definition) -> Search {
+  claim identical(result.definition, definition)
+
   intents = all_intents(definition)
   var by_mode = SideTable<ModeId, List<IntentId>>.filled(definition.modes, [])
   for id, intent in intents { by_mode[intent.from].push(id) }
   Search { definition, intents, by_mode, transitions: Transitions(definition) }
 }
 
-fn Search.begin(self, node: Node, at: Size, id: IntentId) -> Node {
-  var next = Node { ..node, arrival: (at, :began(id)) }
+// `at` is where `node` was visited, or none for the first intent.
+fn Search.begin(self, node: Node, at: Size?, id: IntentId) -> Node {
+  var next = Node { ..node, arrival: at.map(from => (from, Edge.began(id))) }
   next.spot.place = :typing(id, 0)
   next.effort.intents += 1
 
@@ -110,6 +161,20 @@ fn Search.begin(self, node: Node, at: Size, id: IntentId) -> Node {
 
 // Makes a move from the visited node `at`, which leaves the person at `place`.
 fn Search.try_move(edit self, edit frontier: Frontier, at: Size, move: Move, place: Place) {
+  claim @extends(old self)
+    and frontier.extends(old frontier)
+    and frontier.visited == old frontier.visited
+  claim every setting: Setting {
+    every progress: Progress {
+      if @fits(setting)
+          and frontier.visited[at].stands_for(setting, progress)
+          and progress.after(setting.definition, :make(move)) is some(then)
+          and place.agrees_with(setting, then) {
+        frontier.tracks(setting, then)
+      }
+    }
+  }
+
   from = frontier.visited[at].spot
   transition = move.pressed().map(key => @transitions.follow(from.state, key))
   is_toward_yes = transition?.is_toward_yes else false
@@ -143,6 +208,17 @@ fn Search.try_move(edit self, edit frontier: Frontier, at: Size, move: Move, pla
 
 // Once the computer is back in step, a later slip is another intent's accident, and not this one's.
 fn Search.carry_on(edit self, edit frontier: Frontier, at: Size, mode: ModeId) {
+  claim @extends(old self)
+    and frontier.extends(old frontier)
+    and frontier.visited == old frontier.visited
+  claim every setting: Setting {
+    if @fits(setting)
+        and frontier.visited[at].spot.place is :typing(id, _)
+        and @intents.get(id)?.to == mode {
+      frontier.follows(setting, frontier.visited[at], :overlook)
+    }
+  }
+
   node = frontier.visited[at]
   if node.effort.intents > @definition.unnoticed { return }
   if node.spot.state == @transitions.at_rest(mode) { return }
@@ -152,23 +228,56 @@ fn Search.carry_on(edit self, edit frontier: Frontier, at: Size, mode: ModeId) {
 }
 
 fn Search.expand(edit self, edit frontier: Frontier, at: Size) {
+  claim @extends(old self)
+    and frontier.extends(old frontier)
+    and frontier.visited == old frontier.visited
+  claim every setting: Setting {
+    if @fits(setting) { frontier.has_expanded(setting, frontier.visited[at]) }
+  }
+
   spot = frontier.visited[at].spot
   if spot.last_hit is some(key) { @try_move(edit frontier, at, :double(key), spot.place) }
 
+  spec before = frontier
+  spec started = self
   match spot.place {
-    :between(mode) => for id in @by_mode[mode] {
+    :between(mode) => for count, id in @by_mode[mode] {
+      invariant frontier.extends(before) and frontier.visited == before.visited
+      invariant every setting: Setting {
+        every earlier in @by_mode[mode][..count] {
+          if @fits(setting) and @intents.get(earlier) is some(intent) {
+            frontier.follows(setting, frontier.visited[at], :begin(intent))
+          }
+        }
+      }
+
       frontier.add(@begin(frontier.visited[at], at, id))
     }
     :typing(id, done) if done == @intents[id].keys.size =>
       @carry_on(edit frontier, at, @intents[id].to)
-    :typing(id, done) => for attempt in @definition.profile.attempts(@intents[id].keys[done]) {
+    :typing(id, done) => for count, attempt in @definition.profile.attempts(
+      @intents[id].keys[done]
+    ) {
+      invariant @extends(started)
+        and frontier.extends(before)
+        and frontier.visited == before.visited
+      invariant every setting: Setting {
+        every earlier in @definition.profile.attempts(@intents[id].keys[done])[..count] {
+          if @fits(setting) {
+            frontier.follows(setting, frontier.visited[at], :make(earlier.move))
+          }
+        }
+      }
+
       @try_move(edit frontier, at, attempt.move, :typing(id, done + 1))
     }
   }
 }
 
 // Walks back from the node that did the harm. The rest of its intent is typed as meant.
-fn Search.route_to(self, visited: [Node], harm: CommandId, last: Node) -> Route {
+fn Search.route_to(self, first: IntentId, visited: [Node], harm: CommandId, last: Node) -> Route {
+  claim result.intents.first() == first and result.harm == harm and result.effort == last.effort
+
   var intents = List<IntentId>(), moves = List<Move>(), arrival = last.arrival
   while arrival is some((at, edge)) {
     match edge {
@@ -182,31 +291,91 @@ fn Search.route_to(self, visited: [Node], harm: CommandId, last: Node) -> Route 
 
   :typing(id, done) = last.spot.place else panic("only a press does harm")
   rest = @intents[id].keys[done..].map(key => Move.exact(key))
-  Route { intents: intents.reversed(), moves: moves.reversed() + rest, harm, effort: last.effort }
+  Route {
+    intents: [first] + intents.reversed(),
+    moves: moves.reversed() + rest,
+    harm,
+    effort: last.effort,
+  }
 }
 
 // The easiest route to each harm, of those that score less than `below`.
 pub fn Search.routes_from(edit self, first: IntentId, below: Int?) -> List<Route> {
-  mode = @intents[first].from
-  start = Node { spot: Spot { place: :between(mode), state: @transitions.at_rest(mode) } }
-  var frontier = Frontier { below, visited: [start] }
-  frontier.add(@begin(start, 0, first))
-  while frontier.visit_next() is some(at) { @expand(edit frontier, at) }
+  claim @extends(old self)
+  claim every route in result { route.intents.first() == first }
+  claim every way: Way {
+    if way.first == @intents[first]
+        and way.score(@definition) is some(score)
+        and is_under(score, below) {
+      any route in result { route.harm == way.harm and route.effort.score <= score }
+    }
+  }
 
-  frontier.easiest.map((harm, node) => @route_to(frontier.visited, harm, node))
+  mode = @intents[first].from
+  rest = Node { spot: Spot { place: :between(mode), state: @transitions.at_rest(mode) } }
+  var frontier = Frontier { below }
+  frontier.add(@begin(rest, none, first))
+  spec begun = frontier
+  spec started = self
+  while frontier.visit_next() is some(at) {
+    invariant @extends(started) and frontier.extends(begun)
+    invariant every setting: Setting {
+      every node in frontier.visited {
+        if @fits(setting) { frontier.has_expanded(setting, node) }
+      }
+    }
+
+    @expand(edit frontier, at)
+  }
+
+  spec setting = Setting {
+    definition: @definition,
+    intents: @intents,
+    legend: @transitions.legend(),
+  }
+
+  prove every way: Way {
+    if way.first == @intents[first] and way.score(@definition) is some(score) {
+      frontier.settles(way.harm, score)
+    }
+  } by {
+    tracked_throughout(frontier, setting, way, way.events.size)
+  }
+
+  frontier.easiest.map((harm, node) => @route_to(first, frontier.visited, harm, node))
 }
 
 // The routes from every intent, easiest first, and otherwise in the order of the file.
 pub fn Search.all_routes(edit self, below: Int?) -> List<Route> {
+  claim @extends(old self)
+  claim every way: Way {
+    if way.score(@definition) is some(score) and is_under(score, below) {
+      any route in result { route.is_as_easy_as(@intents, way, score) }
+    }
+  }
+
   var routes = List<Route>()
-  for first in 0..@intents.size { routes.append(@routes_from(first, below)) }
+  for first in 0..@intents.size {
+    invariant @extends(old self)
+    invariant every way: Way {
+      if @intents[..first].has(way.first)
+          and way.score(@definition) is some(score)
+          and is_under(score, below) {
+        any route in routes { route.is_as_easy_as(@intents, way, score) }
+      }
+    }
+
+    routes.append(@routes_from(first, below))
+  }
+
   routes.sort_by(route => (route.effort, route.intents[0], route.harm))
   routes
 }
 
 pub fn Search.accident(self, route: Route) -> Accident {
   claim result.is_true_of(@definition)
-  claim result.score == route.effort.score
+  claim result.score == route.effort.score and result.harm == route.harm
+  claim route.intents.first() is some(first) and result.intents.first() == @intents.get(first)
 
   intents = route.intents.map(id => @intents[id])
   accident = Accident.replay(@definition, intents, route.moves, route.harm)
@@ -218,6 +387,17 @@ pub fn Search.accident(self, route: Route) -> Accident {
 // The easiest accident for each intent and each harm that it can turn into.
 pub fn find_accidents(definition: Definition) -> List<Accident> {
   claim every accident in result { accident.is_true_of(definition) }
+
+  // No accident is missed, or made to look harder than it is.
+  claim every way: Way {
+    if way.score(definition) is some(score) {
+      any accident in result {
+        accident.intents.first() == way.first
+          and accident.harm == way.harm
+          and accident.score <= score
+      }
+    }
+  }
 
   // The easiest come first.
   claim every at in 1..result.size { result[at - 1].score <= result[at].score }

@@ -14,7 +14,7 @@ type Row { state: State, by_key: SideTable<KeyId, Transition?> }
 
 // The state that each number stands for. It may go on past the numbers that have been given out, so
 // what's proved for every legend that fits stays true as more are.
-pub data Legend { states: List<State> }
+pub spec data Legend { states: List<State> }
 
 pub spec fn Legend.state(self, id: StateId) -> State? { @states.get(Int(id)) }
 
@@ -51,6 +51,12 @@ pub type Transitions {
 
 pub spec fn Transitions.fits(self, legend: Legend) -> Bool {
   every at, row in @rows { legend.states.get(at) == row.state }
+}
+
+pub spec fn Transitions.legend(self) -> Legend {
+  claim @fits(result)
+
+  Legend { states: @rows.map(row => row.state) }
 }
 
 pub spec fn Transitions.extends(self, earlier: Transitions) -> Bool {
@@ -116,8 +122,18 @@ pub fn Transitions.follow(edit self, from: StateId, key: KeyId) -> Transition {
   transition
 }
 
+pub spec fn does_nothing(definition: Definition, state: State, key: KeyId) -> Bool {
+  response = response_to(definition, state, key) else return false
+  response.next == state and not (response.effect is :ran(id) and definition.is_harmful(id))
+}
+
 pub fn Transitions.has_effect(edit self, state: StateId, key: KeyId) -> Bool {
   claim @extends(old self)
+  claim every legend: Legend {
+    if not result and @fits(legend) {
+      legend.state(state) is some(named) and does_nothing(@definition, named, key)
+    }
+  }
 
   transition = @follow(state, key)
   transition.next != state or transition.harm is not none

@@ -1,0 +1,104 @@
+// Every way that a person can slip into a harm. Nothing here is built: it's what the claims mean by
+// an accident when they say that none is missed.
+import ./accident { cost_due }
+import ./definition { CommandId, Definition }
+import ./intents { Intent }
+import ./keyboard { KeyId }
+import ./machine { State, response_to }
+import ./slips { Move }
+
+pub spec type Event =
+  | make(Move)
+  | overlook       // They've finished an intent, and don't notice that the computer is out of step.
+  | begin(Intent)  // So they go on to another.
+
+pub spec data Way { first: Intent, events: List<Event>, harm: CommandId }
+
+pub spec data Progress {
+  harm: CommandId,
+  intent: Intent,
+  done: Int = 0,  // How many of its keys have been aimed at.
+  is_between: Bool = false,
+  intents: Int = 1,
+  state: State,
+  last_hit: KeyId? = none,
+  has_slipped: Bool = false,
+  score: Int = 0,
+  owed: Int,  // How often the harm was meant, less how often it has run.
+}
+
+spec fn times_meant(intent: Intent, harm: CommandId) -> Int {
+  if intent.runs(harm) { 1 } else { 0 }
+}
+
+spec fn Progress.after_move(self, definition: Definition, move: Move) -> Progress? {
+  is_possible = if move is :double(key) {
+    @last_hit == key
+  } else {
+    move.meant() == @intent.keys.get(@done)
+  }
+
+  if @is_between or not is_possible { return none }
+
+  moved = Progress {
+    ..self,
+    done: if move is :double(_) { @done } else { @done + 1 },
+    last_hit: move.pressed(),
+    has_slipped: @has_slipped or move is not :exact(_),
+    score: @score + try cost_due(definition, @state, @has_slipped, move),
+  }
+
+  key = move.pressed() else return moved
+  response = try response_to(definition, @state, key)
+  Progress {
+    ..moved,
+    state: response.next,
+    owed: if response.effect == :ran(@harm) { @owed - 1 } else { @owed },
+  }
+}
+
+// Returns none for an event that can't come next.
+pub spec fn Progress.after(self, definition: Definition, event: Event) -> Progress? {
+  claim if result is some(next) { next.harm == @harm and next.score >= @score }
+
+  match event {
+    :make(move) => @after_move(definition, move)
+    :overlook => {
+      if @is_between or @done != @intent.keys.size { return none }
+      if @intents > definition.unnoticed or @state == State { mode: @intent.to } { return none }
+      Progress { ..self, is_between: true, last_hit: none }
+    }
+    :begin(intent) => {
+      if not @is_between or not intent.is_in(definition) or intent.from != @intent.to {
+        return none
+      }
+
+      owed = @owed + times_meant(intent, @harm)
+      Progress { ..self, intent, done: 0, is_between: false, intents: @intents + 1, owed }
+    }
+  }
+}
+
+// How things stand after the first `count` events.
+pub spec fn Way.progress(self, definition: Definition, count: Int) -> Progress? {
+  decreases count
+  claim if result is some(progress) { progress.harm == @harm }
+
+  if count > 0 {
+    return (try @progress(definition, count - 1)).after(definition, try @events.get(count - 1))
+  }
+
+  Progress {
+    harm: @harm,
+    intent: @first,
+    state: State { mode: @first.from },
+    owed: times_meant(@first, @harm),
+  }
+}
+
+// Returns none unless this can happen, and runs a harmful command more often than was meant.
+pub spec fn Way.score(self, definition: Definition) -> Int? {
+  if not @first.is_in(definition) or not definition.is_harmful(@harm) { return none }
+  end = try @progress(definition, @events.size)
+  if end.owed < 0 { end.score } else { none }
+}
