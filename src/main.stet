@@ -27,6 +27,16 @@ fn complain(exit: Exit, message: Str) -> u8 {
 }
 
 fn main() -> u8 {
+  // Apart from --help, it only exits with 0 if the file was read and understood, what it defines is
+  // safe, and the report was written.
+  claim if result == 0 {
+    cli.read failed _
+      or (last io.read_text returned text
+        and last parse(text) returned checked
+        and report.is_safe(checked)
+        and io.write_stdout returned _)
+  }
+
   options = cli.read<Options>("steady") catch e { return cli.report(e) }
   source = io.read_text(options.file.path()) catch e { return complain(:bad_input, e.unquoted()) }
   definition = parse(source) catch mistake {

@@ -2,12 +2,13 @@
 import unicode
 import ./accident { Accident, Step }
 import ./changes { Change, binding_at }
-import ./definition { Command, CommandId, Definition }
+import ./definition { Command, CommandId, Definition, have_no_clash }
 import ./intents { Intent, all_intents }
 import ./machine { Effect }
 import ./protection { is_protected, weak_answers }
 import ./slips { Move }
 import ./suggest { Plan, Reason, Suggestion }
+import ./ways { Way, none_is_missed }
 
 fn too_easy_count(definition: Definition, accidents: [Accident]) -> Int {
   accidents.count(accident => accident.score < definition.safe)
@@ -19,7 +20,29 @@ fn weak_count(definition: Definition) -> Int {
   )
 }
 
+// What an all-clear means: no slips that cost less than the safe score do harm, and every
+// confirmation is protection.
+pub spec fn is_safe(definition: Definition) -> Bool {
+  every way: Way {
+    if way.score(definition) is some(score) { score >= definition.safe }
+  }
+    and every command in definition.commands {
+      command.confirmation is none or is_protected(command)
+    }
+}
+
 pub fn is_all_clear(definition: Definition, accidents: [Accident]) -> Bool {
+  proved require none_is_missed(definition, accidents)
+
+  claim if result { is_safe(definition) }
+
+  // It's only withheld for a reason that the report gives.
+  claim result
+    or any accident in accidents { accident.score < definition.safe }
+    or any command in definition.commands {
+      command.confirmation is not none and not is_protected(command)
+    }
+
   too_easy_count(definition, accidents) == 0 and weak_count(definition) == 0
 }
 
@@ -121,6 +144,9 @@ fn describe_accident(definition: Definition, accident: Accident) -> Text {
 
 // `accidents` are ranked, and the first `top` of them are shown in full.
 pub fn findings(definition: Definition, accidents: [Accident], top: Size) -> Text {
+  proved require none_is_missed(definition, accidents)
+  proved require every accident in accidents { accident.is_true_of(definition) }
+
   var paragraphs: List<Text> = [
     verdict(definition, too_easy_count(definition, accidents)),
     overview(definition, accidents),
@@ -190,6 +216,8 @@ fn conclusion(plan: Plan) -> Text {
 
 // `definition` is the one that the plan was made for, with none of its changes.
 pub fn advice(definition: Definition, plan: Plan) -> Text {
+  proved require identical(plan.original, definition), have_no_clash(definition.commands)
+
   var paragraphs: List<Text> = ["SUGGESTED KEYS\n"]
   for at, suggestion in plan.suggestions {
     paragraphs.push("{at + 1}. {describe_suggestion(definition, suggestion)}")

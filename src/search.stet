@@ -11,7 +11,7 @@ import ./intents { Intent, all_intents }
 import ./keyboard { KeyId }
 import ./slips { Move }
 import ./transitions { Legend, StateId, Transitions, does_nothing }
-import ./ways { Event, Progress, Way }
+import ./ways { Event, Progress, Way, none_is_missed }
 
 // A position in `all_intents`.
 pub type IntentId = Size
@@ -388,16 +388,7 @@ pub fn Search.accident(self, route: Route) -> Accident {
 pub fn find_accidents(definition: Definition) -> List<Accident> {
   claim every accident in result { accident.is_true_of(definition) }
 
-  // No accident is missed, or made to look harder than it is.
-  claim every way: Way {
-    if way.score(definition) is some(score) {
-      any accident in result {
-        accident.intents.first() == way.first
-          and accident.harm == way.harm
-          and accident.score <= score
-      }
-    }
-  }
+  claim none_is_missed(definition, result)
 
   // The easiest come first.
   claim every at in 1..result.size { result[at - 1].score <= result[at].score }

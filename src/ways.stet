@@ -1,6 +1,6 @@
 // Every way that a person can slip into a harm. Nothing here is built: it's what the claims mean by
 // an accident when they say that none is missed.
-import ./accident { cost_due }
+import ./accident { Accident, cost_due }
 import ./definition { CommandId, Definition }
 import ./intents { Intent }
 import ./keyboard { KeyId }
@@ -101,4 +101,17 @@ pub spec fn Way.score(self, definition: Definition) -> Int? {
   if not @first.is_in(definition) or not definition.is_harmful(@harm) { return none }
   end = try @progress(definition, @events.size)
   if end.owed < 0 { end.score } else { none }
+}
+
+// No accident is left out of the list, or made to look harder than it is.
+pub spec fn none_is_missed(definition: Definition, accidents: [Accident]) -> Bool {
+  every way: Way {
+    if way.score(definition) is some(score) {
+      any accident in accidents {
+        accident.intents.first() == way.first
+          and accident.harm == way.harm
+          and accident.score <= score
+      }
+    }
+  }
 }
