@@ -46,7 +46,7 @@ pub spec fn state_after(definition: Definition, start: State, steps: [Step]) -> 
 
   // The effect is what the computer does with the press.
   key = step.move.pressed() else return if step.effect is none { state } else { none }
-  response = try response_to(definition, state, key)
+  response = response_to(definition, state, key)
   if step.effect == response.effect { response.next } else { none }
 }
 

@@ -1,5 +1,5 @@
 // What the computer does with each press.
-import ./definition { CommandId, Confirmation, Definition, ModeId, Stray }
+import ./definition { Command, CommandId, Confirmation, Definition, ModeId, Stray }
 import ./keyboard { KeyId }
 
 pub data State {
@@ -66,6 +66,8 @@ fn stray_rule(definition: Definition, state: State) -> Stray {
 }
 
 pub fn press(definition: Definition, state: State, key: KeyId) -> Response {
+  claim result == response_to(definition, state, key)
+
   // A command with a confirmation only runs when its question has been given a whole yes.
   claim if result.effect is :ran(id)
       and definition.commands[id].confirmation is some(confirmation) {
@@ -83,7 +85,61 @@ pub fn press(definition: Definition, state: State, key: KeyId) -> Response {
   }
 }
 
-// `press`, for claims about many presses. To a proof, this is none where `press` would panic.
-pub fn response_to(definition: Definition, state: State, key: KeyId) -> Response? {
-  press(definition, state, key)
+// The rest of this file says what `press` does, for claims about many presses.
+
+// A sequence that the computer is listening for, and what its last key does.
+data Choice { keys: List<KeyId>, response: Response }
+
+spec fn on_its_keys(command: Command, id: CommandId) -> Response {
+  if command.confirmation is none {
+    return Response { next: State { mode: command.then }, effect: :ran(id) }
+  }
+
+  Response { next: State { mode: command.mode, question: id }, effect: :asked(id) }
+}
+
+// The sequence that begins with `typed`. Only one does, in a definition where no keys clash.
+spec fn choice_for(definition: Definition, state: State, typed: [KeyId]) -> Choice? {
+  claim if result is some(choice) { typed.is_prefix_of(choice.keys) }
+
+  id = state.question else {
+    at = try definition.commands.find_where(
+      each => each.mode == state.mode and typed.is_prefix_of(each.binding.keys)
+    )
+    if at > u32.max_value() { return none }
+    begun = definition.commands[at]
+    return Choice { keys: begun.binding.keys, response: on_its_keys(begun, CommandId(at)) }
+  }
+
+  command = try definition.commands.get(Int(id))
+  confirmation = try command.confirmation
+  yes = Response { next: State { mode: command.then }, effect: :ran(id) }
+  no = Response { next: State { mode: state.mode }, effect: :refused(id) }
+  choices = confirmation.yes.map(answer => Choice { keys: answer.keys, response: yes })
+    + confirmation.no.map(answer => Choice { keys: answer.keys, response: no })
+  choices.first_where(choice => choice.keys == typed)
+    else choices.first_where(choice => typed.is_prefix_of(choice.keys))
+}
+
+spec fn unless_stray(definition: Definition, state: State, key: KeyId) -> Response? {
+  choice = try choice_for(definition, state, state.typed + [key])
+  count = state.typed.size + 1
+  if choice.keys.size == count { return choice.response }
+  Response { next: State { ..state, typed: choice.keys[..count] }, effect: :waiting }
+}
+
+pub spec fn response_to(definition: Definition, state: State, key: KeyId) -> Response {
+  opaque
+  if unless_stray(definition, state, key) is some(response) { return response }
+
+  rule = if state.question is some(id) {
+    definition.commands.get(Int(id))?.confirmation?.otherwise
+  } else {
+    definition.modes.get(Int(state.mode))?.stray
+  }
+
+  rest = State { mode: state.mode }
+  if rule == :ignore or state == rest { return Response { next: state, effect: :ignored } }
+  if rule == :restart and unless_stray(definition, rest, key) is some(response) { return response }
+  Response { next: rest, effect: :abandoned }
 }

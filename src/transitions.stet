@@ -26,7 +26,7 @@ pub spec fn Transition.is_right(
   key: KeyId,
   next: State?,
 ) -> Bool {
-  response = response_to(definition, from, key) else return false
+  response = response_to(definition, from, key)
   next == response.next
     and @is_toward_yes == is_part_of_yes(definition, from, key)
     and @harm == if response.effect is :ran(id) and definition.is_harmful(id) { id } else { none }
@@ -123,7 +123,7 @@ pub fn Transitions.follow(edit self, from: StateId, key: KeyId) -> Transition {
 }
 
 pub spec fn does_nothing(definition: Definition, state: State, key: KeyId) -> Bool {
-  response = response_to(definition, state, key) else return false
+  response = response_to(definition, state, key)
   response.next == state and not (response.effect is :ran(id) and definition.is_harmful(id))
 }
 

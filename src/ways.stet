@@ -49,7 +49,7 @@ spec fn Progress.after_move(self, definition: Definition, move: Move) -> Progres
   }
 
   key = move.pressed() else return moved
-  response = try response_to(definition, @state, key)
+  response = response_to(definition, @state, key)
   Progress {
     ..moved,
     state: response.next,
