@@ -11,7 +11,7 @@ import ./intents { Intent, all_intents }
 import ./keyboard { KeyId }
 import ./slips { Move }
 import ./transitions { Legend, StateId, Transitions, does_nothing }
-import ./ways { Event, Progress, Way, none_is_missed }
+import ./ways { Event, Progress, Way, can_happen, none_is_missed }
 
 // A position in `all_intents`.
 pub type IntentId = Size
@@ -23,6 +23,12 @@ pub Effort is Ordered
 
 // The easiest way from one intent, the first of `intents`, to one harm.
 pub data Route { intents: List<IntentId>, moves: List<Move>, harm: CommandId, effort: Effort }
+
+pub spec fn Route.is_real(self, definition: Definition, intents: [Intent]) -> Bool {
+  @intents.first() is some(id)
+    and intents.get(id) is some(first)
+    and can_happen(definition, first, @harm, @effort.score)
+}
 
 spec fn Route.is_as_easy_as(self, intents: [Intent], way: Way, score: Int) -> Bool {
   @intents.first() is some(first)
@@ -48,6 +54,7 @@ type Node {
   effort: Effort = Effort {},
   wanted: List<CommandId> = [],   // Harms that were meant and haven't run, so may run late.
   arrival: (Size, Edge)? = none,  // The visited node that this came from, and how.
+  events: ProofOnly<List<Event>> = proof_only([]),
 }
 
 // Whether `other`, which is at the same spot, can lead to nothing new.
@@ -85,6 +92,14 @@ fn Frontier.add(edit self, take node: Node, unwanted_harm: CommandId? = none) {
   claim @extends(old self) and @visited == old @visited
   claim if unwanted_harm is some(harm) { @settles(harm, node.effort.score) }
   claim every setting: Setting {
+    does_harm = if unwanted_harm is some(harm) {
+      node.way_to(harm, setting).score(setting.definition) == node.effort.score
+    }
+
+    if (old self).is_real(setting) and node.is_real(setting) and does_harm { @is_real(setting) }
+  }
+
+  claim every setting: Setting {
     every progress: Progress {
       if node.stands_for(setting, progress) { @tracks(setting, progress) }
     }
@@ -103,6 +118,10 @@ fn Frontier.add(edit self, take node: Node, unwanted_harm: CommandId? = none) {
 // Visits the easiest node that's worth it, and returns its position in `visited`.
 fn Frontier.visit_next(edit self) -> Size? {
   claim @extends(old self)
+  claim every setting: Setting {
+    if (old self).is_real(setting) { @is_real(setting) }
+  }
+
   claim if result is some(at) {
     at == old @visited.size and @visited.size == at + 1 and @visited[..at] == old @visited
   } else {
@@ -134,6 +153,11 @@ pub type Search {
     if intent.is_in(@definition) { @intents.has(intent) }
   }
   claim every id, intent in @intents { @by_mode.get(intent.from) is some(ids) and ids.has(id) }
+  claim every mode: ModeId {
+    if @by_mode.get(mode) is some(ids) {
+      every id in ids { @intents.get(id)?.from == mode }
+    }
+  }
   claim identical(@transitions.definition, @definition)
 
 pub fn Search.new(definition: Definition) -> Search {
@@ -147,11 +171,24 @@ pub fn Search.new(definition: Definition) -> Search {
 
 // `at` is where `node` was visited, or none for the first intent.
 fn Search.begin(self, node: Node, at: Size?, id: IntentId) -> Node {
+  claim every setting: Setting {
+    if @fits(setting)
+        and at is not none
+        and node.is_real(setting)
+        and node.spot.place == :between(@intents[id].from) {
+      result.is_real(setting)
+    }
+  }
+
   var next = Node { ..node, arrival: at.map(from => (from, Edge.began(id))) }
   next.spot.place = :typing(id, 0)
   next.effort.intents += 1
 
   intent = @intents[id]
+  if at is not none {
+    next.events = proof_only(node.events + [Event.begin(intent)])
+  }
+
   if @definition.commands[intent.command].is_harmful and not intent.is_refusal {
     next.wanted.push(intent.command)
   }
@@ -161,9 +198,11 @@ fn Search.begin(self, node: Node, at: Size?, id: IntentId) -> Node {
 
 // Makes a move from the visited node `at`, which leaves the person at `place`.
 fn Search.try_move(edit self, edit frontier: Frontier, at: Size, move: Move, place: Place) {
-  claim @extends(old self)
-    and frontier.extends(old frontier)
-    and frontier.visited == old frontier.visited
+  claim if frontier.visited[at].spot.allows(@intents, move, place) {
+    @keeps_real(old frontier, frontier)
+  }
+
+  claim @extends(old self) and frontier.only_adds_to(old frontier)
   claim every setting: Setting {
     every progress: Progress {
       if @fits(setting)
@@ -194,6 +233,7 @@ fn Search.try_move(edit self, edit frontier: Frontier, at: Size, move: Move, pla
   }
 
   var next = Node { ..frontier.visited[at], spot, arrival: (at, :moved(move)) }
+  next.events = proof_only(next.events + [Event.make(move)])
   next.effort.score += cost
   if move.is_slip() { next.effort.slips += 1 }
 
@@ -203,14 +243,45 @@ fn Search.try_move(edit self, edit frontier: Frontier, at: Size, move: Move, pla
     unwanted_harm = none
   }
 
+  spec node = frontier.visited[at]
+  prove every harm: CommandId {
+    is_paid = transition?.harm == harm and unwanted_harm is none
+    next.wanted.count(each => each == harm)
+      == node.wanted.count(each => each == harm) - (if is_paid { 1 } else { 0 })
+  }
+
+  prove if unwanted_harm is some(harm) {
+    transition?.harm == harm and node.wanted.count(each => each == harm) == 0
+  }
+
+  prove every setting: Setting {
+    if @fits(setting) and from.allows(@intents, move, place) and node.is_real(setting) {
+      next.is_real(setting)
+    }
+  }
+
+  prove every setting: Setting {
+    if @fits(setting)
+        and from.allows(@intents, move, place)
+        and node.is_real(setting)
+        and unwanted_harm is some(harm) {
+      next.way_to(harm, setting).score(setting.definition) == next.effort.score
+    }
+  }
+
   frontier.add(next, unwanted_harm)
 }
 
 // Once the computer is back in step, a later slip is another intent's accident, and not this one's.
 fn Search.carry_on(edit self, edit frontier: Frontier, at: Size, mode: ModeId) {
-  claim @extends(old self)
-    and frontier.extends(old frontier)
-    and frontier.visited == old frontier.visited
+  claim if frontier.visited[at].spot.place is :typing(id, done)
+      and @intents.get(id) is some(intent)
+      and intent.to == mode
+      and done == intent.keys.size {
+    @keeps_real(old frontier, frontier)
+  }
+
+  claim @extends(old self) and frontier.only_adds_to(old frontier)
   claim every setting: Setting {
     if @fits(setting)
         and frontier.visited[at].spot.place is :typing(id, _)
@@ -224,13 +295,17 @@ fn Search.carry_on(edit self, edit frontier: Frontier, at: Size, mode: ModeId) {
   if node.spot.state == @transitions.at_rest(mode) { return }
 
   spot = Spot { ..node.spot, place: :between(mode), last_hit: none }
-  frontier.add(Node { ..node, spot, arrival: (at, :finished) })
+  frontier.add(Node {
+    ..node,
+    spot,
+    arrival: (at, :finished),
+    events: proof_only(node.events + [Event.overlook]),
+  })
 }
 
 fn Search.expand(edit self, edit frontier: Frontier, at: Size) {
-  claim @extends(old self)
-    and frontier.extends(old frontier)
-    and frontier.visited == old frontier.visited
+  claim @keeps_real(old frontier, frontier)
+  claim @extends(old self) and frontier.only_adds_to(old frontier)
   claim every setting: Setting {
     if @fits(setting) { frontier.has_expanded(setting, frontier.visited[at]) }
   }
@@ -242,34 +317,27 @@ fn Search.expand(edit self, edit frontier: Frontier, at: Size) {
   spec started = self
   match spot.place {
     :between(mode) => for count, id in @by_mode[mode] {
-      invariant frontier.extends(before) and frontier.visited == before.visited
-      invariant every setting: Setting {
-        every earlier in @by_mode[mode][..count] {
-          if @fits(setting) and @intents.get(earlier) is some(intent) {
-            frontier.follows(setting, frontier.visited[at], :begin(intent))
-          }
-        }
+      invariant frontier.only_adds_to(before) and @keeps_real(before, frontier)
+      invariant every earlier in @by_mode[mode][..count] {
+        @has_tried(frontier, at, :begin(@intents[earlier]))
       }
 
       frontier.add(@begin(frontier.visited[at], at, id))
     }
     :typing(id, done) if done == @intents[id].keys.size =>
       @carry_on(edit frontier, at, @intents[id].to)
-    :typing(id, done) => for count, attempt in @definition.profile.attempts(
-      @intents[id].keys[done]
-    ) {
-      invariant @extends(started)
-        and frontier.extends(before)
-        and frontier.visited == before.visited
-      invariant every setting: Setting {
-        every earlier in @definition.profile.attempts(@intents[id].keys[done])[..count] {
-          if @fits(setting) {
-            frontier.follows(setting, frontier.visited[at], :make(earlier.move))
-          }
+    :typing(id, done) => {
+      attempts = @definition.profile.attempts(@intents[id].keys[done])
+      for count, attempt in attempts {
+        invariant @extends(started)
+          and frontier.only_adds_to(before)
+          and @keeps_real(before, frontier)
+        invariant every earlier in attempts[..count] {
+          @has_tried(frontier, at, :make(earlier.move))
         }
-      }
 
-      @try_move(edit frontier, at, attempt.move, :typing(id, done + 1))
+        @try_move(edit frontier, at, attempt.move, :typing(id, done + 1))
+      }
     }
   }
 }
@@ -303,6 +371,7 @@ fn Search.route_to(self, first: IntentId, visited: [Node], harm: CommandId, last
 pub fn Search.routes_from(edit self, first: IntentId, below: Int?) -> List<Route> {
   claim @extends(old self)
   claim every route in result { route.intents.first() == first }
+  claim every route in result { route.is_real(@definition, @intents) }
   claim every way: Way {
     if way.first == @intents[first]
         and way.score(@definition) is some(score)
@@ -319,6 +388,7 @@ pub fn Search.routes_from(edit self, first: IntentId, below: Int?) -> List<Route
   spec started = self
   while frontier.visit_next() is some(at) {
     invariant @extends(started) and frontier.extends(begun)
+    invariant @keeps_real(begun, frontier)
     invariant every setting: Setting {
       every node in frontier.visited {
         if @fits(setting) { frontier.has_expanded(setting, node) }
@@ -332,6 +402,7 @@ pub fn Search.routes_from(edit self, first: IntentId, below: Int?) -> List<Route
     definition: @definition,
     intents: @intents,
     legend: @transitions.legend(),
+    first: @intents[first],
   }
 
   prove every way: Way {
@@ -339,14 +410,16 @@ pub fn Search.routes_from(edit self, first: IntentId, below: Int?) -> List<Route
       frontier.settles(way.harm, score)
     }
   } by {
-    tracked_throughout(frontier, setting, way, way.events.size)
+    tracked_throughout(frontier, setting, way)
   }
 
+  prove begun.is_real(setting) and frontier.is_real(setting)
   frontier.easiest.map((harm, node) => @route_to(first, frontier.visited, harm, node))
 }
 
 // The routes from every intent, easiest first, and otherwise in the order of the file.
 pub fn Search.all_routes(edit self, below: Int?) -> List<Route> {
+  claim every route in result { route.is_real(@definition, @intents) }
   claim @extends(old self)
   claim every way: Way {
     if way.score(@definition) is some(score) and is_under(score, below) {

@@ -143,6 +143,7 @@ pub fn Profile.new(keyboard: Keyboard, rules: [Rule]) -> Profile {
 }
 
 pub fn Profile.attempts(self, key: KeyId) -> [Priced] {
+  claim every attempt in result { attempt.move.meant() == key }
   claim every move: Move {
     if move.meant() == key and listed_cost(@keyboard, @rules, move) is not none {
       any attempt in result { attempt.move == move }

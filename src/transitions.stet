@@ -38,6 +38,7 @@ pub type Transitions {
   ids: Map<State, StateId>,
 }
   claim every state, id in @ids { Int(id) < @rows.size and @rows[id].state == state }
+  claim every at, row in @rows { @ids.get(row.state) is some(id) and Int(id) == at }
 
   // Nothing that's remembered differs from what the computer does.
   claim every row in @rows {
@@ -51,6 +52,9 @@ pub type Transitions {
 
 pub spec fn Transitions.fits(self, legend: Legend) -> Bool {
   every at, row in @rows { legend.states.get(at) == row.state }
+    and every at, state in legend.states {
+      every earlier in 0..at { legend.states[earlier] != state }
+    }
 }
 
 pub spec fn Transitions.legend(self) -> Legend {

@@ -79,15 +79,17 @@ pub spec fn Progress.after(self, definition: Definition, event: Event) -> Progre
   }
 }
 
-// How things stand after the first `count` events.
-pub spec fn Way.progress(self, definition: Definition, count: Int) -> Progress? {
-  decreases count
+pub spec fn Way.progress(self, definition: Definition) -> Progress? {
+  decreases @events.size
   claim if result is some(progress) { progress.harm == @harm }
 
-  if count > 0 {
-    return (try @progress(definition, count - 1)).after(definition, try @events.get(count - 1))
-  }
+  last = @events.last() else return @start()
+  (try Way { ..self, events: @events[..@events.size - 1] }.progress(definition)).after(
+    definition, last,
+  )
+}
 
+pub spec fn Way.start(self) -> Progress {
   Progress {
     harm: @harm,
     intent: @first,
@@ -99,8 +101,22 @@ pub spec fn Way.progress(self, definition: Definition, count: Int) -> Progress? 
 // Returns none unless this can happen, and runs a harmful command more often than was meant.
 pub spec fn Way.score(self, definition: Definition) -> Int? {
   if not @first.is_in(definition) or not definition.is_harmful(@harm) { return none }
-  end = try @progress(definition, @events.size)
+  end = try @progress(definition)
   if end.owed < 0 { end.score } else { none }
+}
+
+pub spec fn can_happen(
+  definition: Definition,
+  first: Intent,
+  harm: CommandId,
+  for_at_most: Int,
+) -> Bool {
+  any way: Way {
+    way.first == first
+      and way.harm == harm
+      and way.score(definition) is some(score)
+      and score <= for_at_most
+  }
 }
 
 // No accident is left out of the list, or made to look harder than it is.

@@ -3,11 +3,12 @@
 // the queue is empty, every way is tracked to its end.
 part of search
 
-// What the numbers in a node refer to.
-spec data Setting { definition: Definition, intents: List<Intent>, legend: Legend }
+// What the numbers in a node refer to, and the intent that the search began with.
+spec data Setting { definition: Definition, intents: List<Intent>, legend: Legend, first: Intent }
 
 spec fn Search.fits(self, setting: Setting) -> Bool {
   identical(setting.definition, @definition)
+    and setting.first.is_in(@definition)
     and setting.intents == @intents
     and @transitions.fits(setting.legend)
 }
@@ -61,6 +62,10 @@ spec fn Frontier.extends(self, earlier: Frontier) -> Bool {
   }
 }
 
+spec fn Frontier.only_adds_to(self, earlier: Frontier) -> Bool {
+  @extends(earlier) and @visited == earlier.visited
+}
+
 // Whether this tracks where the event leads, from all that the node stands for.
 spec fn Frontier.follows(self, setting: Setting, node: Node, event: Event) -> Bool {
   every progress: Progress {
@@ -71,18 +76,71 @@ spec fn Frontier.follows(self, setting: Setting, node: Node, event: Event) -> Bo
   }
 }
 
+spec fn Search.has_tried(self, frontier: Frontier, at: Size, event: Event) -> Bool {
+  node = frontier.visited.get(at) else return false
+  every setting: Setting {
+    if @fits(setting) { frontier.follows(setting, node, event) }
+  }
+}
+
 spec fn Frontier.has_expanded(self, setting: Setting, node: Node) -> Bool {
   every event: Event { @follows(setting, node, event) }
 }
 
-proof fn tracked_throughout(frontier: Frontier, setting: Setting, way: Way, count: Int) {
+proof fn tracked_throughout(frontier: Frontier, setting: Setting, way: Way) {
   require frontier.queue.items().size == 0
   require every node in frontier.visited { frontier.has_expanded(setting, node) }
-  require way.progress(setting.definition, 0) is some(start) and frontier.tracks(setting, start)
-  decreases count
-  claim if way.progress(setting.definition, count) is some(progress) {
-    frontier.tracks(setting, progress)
-  }
+  require frontier.tracks(setting, way.start())
+  decreases way.events.size
+  claim if way.progress(setting.definition) is some(progress) { frontier.tracks(setting, progress) }
 
-  if count > 0 { tracked_throughout(frontier, setting, way, count - 1) }
+  if way.events.size > 0 {
+    tracked_throughout(frontier, setting, Way { ..way, events: way.events[..way.events.size - 1] })
+  }
+}
+
+// Why the search makes nothing up: each node's events really lead to it, from the first intent.
+spec fn Node.is_real(self, setting: Setting) -> Bool {
+  every harm: CommandId {
+    if setting.definition.is_harmful(harm) {
+      @way_to(harm, setting).progress(setting.definition) is some(progress)
+        and @spot.place.agrees_with(setting, progress)
+        and setting.legend.state(@spot.state) == progress.state
+        and @spot.has_slipped == progress.has_slipped
+        and (@spot.last_hit is none
+          or (@spot.last_hit == progress.last_hit and not progress.is_between))
+        and @effort.score == progress.score
+        and @effort.intents == progress.intents
+        and @wanted.count(each => each == harm) >= progress.owed
+    }
+  }
+}
+
+spec fn Node.way_to(self, harm: CommandId, setting: Setting) -> Way {
+  Way { first: setting.first, events: @events, harm }
+}
+
+spec fn Frontier.is_real(self, setting: Setting) -> Bool {
+  every node in @queue.items() { node.is_real(setting) }
+    and every node in @visited { node.is_real(setting) }
+    and every harm, node in @easiest {
+      node.way_to(harm, setting).score(setting.definition) == node.effort.score
+    }
+}
+
+spec fn Search.keeps_real(self, before: Frontier, after: Frontier) -> Bool {
+  every setting: Setting {
+    if @fits(setting) and before.is_real(setting) { after.is_real(setting) }
+  }
+}
+
+// Whether the move can be made from this spot, and leaves the person at `place`.
+spec fn Spot.allows(self, intents: [Intent], move: Move, place: Place) -> Bool {
+  if move is :double(key) { return @last_hit == key and place == @place }
+  @place is :typing(id, done)
+    and place is :typing(same, more)
+    and same == id
+    and more == done + 1
+    and intents.get(id) is some(intent)
+    and intent.keys.get(done) == move.meant()
 }
