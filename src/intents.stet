@@ -57,3 +57,7 @@ pub fn all_intents(definition: Definition) -> List<Intent> {
 
   intents
 }
+
+pub fn intent_at(definition: Definition, position: Size) -> Intent? {
+  all_intents(definition).get(position)
+}

@@ -14,6 +14,11 @@ fn too_easy(definition: Definition) -> Map<(Int, CommandId), Int> {
   })
 }
 
+// Accidents are compared by their intents' positions, so a change has to keep these.
+fn aims(definition: Definition) -> List<(CommandId, Bool)> {
+  all_intents(definition).map(intent => (intent.command, intent.is_refusal))
+}
+
 // This edits the file as a helper would, going only by the printed advice, and checks it afresh.
 test "each suggestion leaves a valid file with no accident worse, and the count that it promised" {
   set_time_limit(120s)
@@ -31,6 +36,7 @@ test "each suggestion leaves a valid file with no accident worse, and the count 
     lines[(number.to_int() else panic("and its number")) - 1] = text
     changed = parse(lines.join("\n"))
     after = too_easy(changed)
+    expect aims(changed) == aims(definition)
     expect after.all((hazard, score) => risks.get(hazard) is some(before) and before <= score)
     expect (suggestion.too_easy_before, suggestion.too_easy_after) == (risks.size, after.size)
     for id, command in changed.commands {

@@ -7,7 +7,7 @@ part proofs/search
 
 import ./accident { Accident, price }
 import ./definition { CommandId, Definition, ModeId }
-import ./intents { Intent, all_intents }
+import ./intents { Intent, all_intents, intent_at }
 import ./keyboard { KeyId }
 import ./slips { Move }
 import ./transitions { Legend, StateId, Transitions, does_nothing }
@@ -30,11 +30,20 @@ pub spec fn Route.is_real(self, definition: Definition, intents: [Intent]) -> Bo
     and can_happen(definition, first, @harm, @effort.score)
 }
 
-spec fn Route.is_as_easy_as(self, intents: [Intent], way: Way, score: Int) -> Bool {
-  @intents.first() is some(first)
-    and intents.get(first) == way.first
-    and @harm == way.harm
-    and @effort.score <= score
+// Whether one of the routes is as easy as any way from this intent that scores less than `below`.
+pub spec fn Search.has_easiest(self, routes: [Route], first: Int, below: Int?) -> Bool {
+  every way: Way {
+    if @intents.get(first) == way.first
+        and way.score(@definition) is some(score)
+        and is_under(score, below) {
+      any route in routes {
+        route.intents.first() is some(id)
+          and id == first
+          and route.harm == way.harm
+          and route.effort.score <= score
+      }
+    }
+  }
 }
 
 pub spec fn is_under(score: Int, limit: Int?) -> Bool {
@@ -162,6 +171,7 @@ pub type Search {
 
 pub fn Search.new(definition: Definition) -> Search {
   claim identical(result.definition, definition)
+  claim every id: IntentId { result.intents.get(id) == intent_at(definition, id) }
 
   intents = all_intents(definition)
   var by_mode = SideTable<ModeId, List<IntentId>>.filled(definition.modes, [])
@@ -371,14 +381,9 @@ fn Search.route_to(self, first: IntentId, visited: [Node], harm: CommandId, last
 pub fn Search.routes_from(edit self, first: IntentId, below: Int?) -> List<Route> {
   claim @extends(old self)
   claim every route in result { route.intents.first() == first }
+  claim result.all_distinct(route => route.harm)
   claim every route in result { route.is_real(@definition, @intents) }
-  claim every way: Way {
-    if way.first == @intents[first]
-        and way.score(@definition) is some(score)
-        and is_under(score, below) {
-      any route in result { route.harm == way.harm and route.effort.score <= score }
-    }
-  }
+  claim @has_easiest(result, first, below)
 
   mode = @intents[first].from
   rest = Node { spot: Spot { place: :between(mode), state: @transitions.at_rest(mode) } }
@@ -419,24 +424,18 @@ pub fn Search.routes_from(edit self, first: IntentId, below: Int?) -> List<Route
 
 // The routes from every intent, easiest first, and otherwise in the order of the file.
 pub fn Search.all_routes(edit self, below: Int?) -> List<Route> {
+  claim result.all_distinct(route => (route.intents.first(), route.harm))
   claim every route in result { route.is_real(@definition, @intents) }
   claim @extends(old self)
-  claim every way: Way {
-    if way.score(@definition) is some(score) and is_under(score, below) {
-      any route in result { route.is_as_easy_as(@intents, way, score) }
-    }
-  }
+  claim every first in 0..@intents.size { @has_easiest(result, first, below) }
+  claim every at in 1..result.size { result[at - 1].effort.score <= result[at].effort.score }
 
   var routes = List<Route>()
   for first in 0..@intents.size {
+    invariant routes.all_distinct(route => (route.intents.first(), route.harm))
+    invariant every route in routes { route.intents.first() is some(id) and id < first }
     invariant @extends(old self)
-    invariant every way: Way {
-      if @intents[..first].has(way.first)
-          and way.score(@definition) is some(score)
-          and is_under(score, below) {
-        any route in routes { route.is_as_easy_as(@intents, way, score) }
-      }
-    }
+    invariant every earlier in 0..first { @has_easiest(routes, earlier, below) }
 
     routes.append(@routes_from(first, below))
   }

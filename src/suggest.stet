@@ -7,10 +7,11 @@ import ./changes {
   is_weak_yes, keys_to_avoid, sites_of,
 }
 import ./definition { CommandId, Definition, have_no_clash }
-import ./intents { all_intents }
+import ./intents { all_intents, intent_at }
 import ./keyboard { Keyboard, KeyId }
 import ./protection { is_protected }
 import ./search { IntentId, Route, Search }
+import ./ways { can_happen }
 
 pub data Hazard { intent: IntentId, harm: CommandId }
 
@@ -21,15 +22,45 @@ pub type Reason = weak_confirmation(CommandId) | accident(Hazard)
 
 pub data Suggestion { change: Change, reason: Reason, too_easy_before: Int, too_easy_after: Int }
 
+spec fn Hazard.can_happen(self, definition: Definition, for_at_most: Int) -> Bool {
+  intent_at(definition, @intent) is some(first)
+    and can_happen(definition, first, @harm, for_at_most)
+}
+
+// Each accident that's too easy afterward was at least as easy before.
+pub spec fn is_no_riskier(after: Definition, before: Definition) -> Bool {
+  after.safe == before.safe and every hazard: Hazard {
+    every score: Int {
+      if score < after.safe and hazard.can_happen(after, score) { hazard.can_happen(before, score) }
+    }
+  }
+}
+
+spec fn are_real(risks: Risks, definition: Definition) -> Bool {
+  every hazard, route in risks { hazard.can_happen(definition, route.effort.score) }
+}
+
+// Whether the hazard is among the risks at its lowest score, if that's too easy.
+spec fn account_for(risks: Risks, definition: Definition, hazard: Hazard) -> Bool {
+  every score: Int {
+    if score < definition.safe and hazard.can_happen(definition, score) {
+      risks.get(hazard) is some(route) and route.effort.score <= score
+    }
+  }
+}
+
 // The definition after these changes are made in order, or none if one of them isn't allowed.
 pub spec fn after_following(original: Definition, suggestions: [Suggestion]) -> Definition? {
+  claim if result is some(changed) { is_no_riskier(changed, original) }
   claim if result is some(changed) { are_no_weaker(changed.commands, original.commands) }
   claim if result is some(changed) and have_no_clash(original.commands) {
     have_no_clash(changed.commands)
   }
 
   last = suggestions.last() else return original
-  apply(try after_following(original, suggestions[..suggestions.size - 1]), last.change)
+  before = try after_following(original, suggestions[..suggestions.size - 1])
+  after = try apply(before, last.change)
+  if is_no_riskier(after, before) { after } else { none }
 }
 
 // `definition` has all the suggested changes made.
@@ -41,14 +72,17 @@ pub type Plan {
 }
   claim after_following(@original, @suggestions) is some(changed)
     and identical(changed, @definition)
+  claim are_real(@risks, @definition)
+  claim every hazard: Hazard { account_for(@risks, @definition, hazard) }
 
-// However many of the suggestions the helper has followed, no keys clash, and every confirmation
-// that was protection still is.
+// However many of the suggestions the helper has followed, no keys clash, no accident has become
+// too easy or easier still, and every confirmation that was protection still is.
 pub proof fn following_is_safe(plan: Plan, count: Size) {
   require have_no_clash(plan.original.commands), count <= plan.suggestions.size
 
   claim after_following(plan.original, plan.suggestions[..count]) is some(changed)
     and have_no_clash(changed.commands)
+    and is_no_riskier(changed, plan.original)
     and are_no_weaker(changed.commands, plan.original.commands)
     and every at, command in plan.original.commands {
       if is_protected(command) { is_protected(changed.commands[at]) }
@@ -63,9 +97,31 @@ fn score_in(risks: Risks, hazard: Hazard) -> Int? { risks.get(hazard)?.effort.sc
 
 // The risks from these intents once `changed` is in use, or none if one is new or has got easier.
 fn Plan.risks_if_no_worse(self, changed: Definition, intents: [IntentId]) -> Risks? {
+  claim if result is some(found) { are_real(found, changed) and are_real(found, @definition) }
+  claim every hazard: Hazard {
+    if result is some(found) and intents.has(hazard.intent) { account_for(found, changed, hazard) }
+  }
+
   var search = Search(changed), risks = Risks()
-  for intent in intents {
-    for route in search.routes_from(intent, changed.safe) {
+  spec fresh = search
+  for at, intent in intents {
+    invariant search.intents == fresh.intents and identical(search.definition, changed)
+    invariant are_real(risks, changed) and are_real(risks, @definition)
+    invariant every hazard: Hazard {
+      if intents[..at].has(hazard.intent) { account_for(risks, changed, hazard) }
+    }
+
+    routes = search.routes_from(intent, changed.safe)
+    for count, route in routes {
+      invariant are_real(risks, changed) and are_real(risks, @definition)
+      invariant every hazard: Hazard {
+        if intents[..at].has(hazard.intent)
+            or (hazard.intent == intent
+              and any earlier in routes[..count] { earlier.harm == hazard.harm }) {
+          account_for(risks, changed, hazard)
+        }
+      }
+
       hazard = hazard_of(route)
       before = try score_in(@risks, hazard)
       if route.effort.score < before { return none }
@@ -168,15 +224,24 @@ fn Plan.candidates(self, reason: Reason, sites: [Site]) -> List<Candidate> {
   candidates
 }
 
+fn every_intent(definition: Definition) -> List<IntentId> {
+  claim every id: IntentId {
+    if intent_at(definition, id) is not none { result.has(id) }
+  }
+
+  List.filled_by(all_intents(definition).size, id => IntentId(id))
+}
+
 // Makes the best change at one of these sites. Returns false if none helps.
 fn Plan.improve(edit self, reason: Reason, sites: [Site]) -> Bool {
   claim identical(@original, old @original)
 
-  every_intent = List.filled_by(all_intents(@definition).size, id => IntentId(id))
   for candidate in @candidates(reason, sites) {
     change = candidate.change
     changed = apply(@definition, change) else panic("a candidate's change is allowed")
-    risks = @risks_if_no_worse(changed, every_intent) else continue
+    risks = @risks_if_no_worse(changed, every_intent(changed)) else continue
+    prove every hazard: Hazard { account_for(risks, changed, hazard) }
+    prove is_no_riskier(changed, @definition)
     @suggestions.push(Suggestion {
       change,
       reason,
@@ -200,23 +265,30 @@ fn sites_on(definition: Definition, route: Route) -> List<Site> {
   commands.keys().flat_map(command => sites_of(definition, command))
 }
 
+// The easiest come first.
+fn risks_of(definition: Definition) -> Risks {
+  claim are_real(result, definition)
+  claim every hazard: Hazard { account_for(result, definition, hazard) }
+
+  var search = Search(definition)
+  routes = search.all_routes(definition.safe)
+  risks = Map.of(routes, route => (hazard_of(route), route))
+  prove routes.all_distinct(route => hazard_of(route))
+  prove every route in routes { risks.get(hazard_of(route)) == route }
+  risks
+}
+
 // Mends the weak confirmations, and then those of the `top` easiest accidents that are too easy.
 pub fn make_plan(definition: Definition, top: Size) -> Plan {
   claim identical(result.original, definition)
 
-  var search = Search(definition)
-  routes = search.all_routes(definition.safe)
-  var plan = Plan {
-    original: proof_only(definition),
-    definition,
-    risks: Map.of(routes, route => (hazard_of(route), route)),
-  }
-
+  var plan = Plan { original: proof_only(definition), definition, risks: risks_of(definition) }
+  hazards = plan.risks.keys()
   for site in all_sites(definition) {
     if is_weak_yes(definition, site) { _ = plan.improve(:weak_confirmation(site.command), [site]) }
   }
 
-  for hazard in routes.first_items(top).map(hazard_of) {
+  for hazard in hazards.first_items(top) {
     // Closing one route may leave another to the same harm.
     while plan.risks.get(hazard) is some(route) {
       sites = sites_on(plan.definition, route)
