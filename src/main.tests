@@ -1,5 +1,7 @@
 // These tests run the real main on a simulated machine.
 import server/scenarios { CommandResult, run_command, start_command, write_file }
+import ./printed { check_report }
+import ./worlds { World }
 
 const example: [u8] = embed "../examples/mail.keys"
 
@@ -56,6 +58,16 @@ test "an unsafe set gets a report, and exits with 1" with scenarios {
     """
   with_file(hand + weak_confirmation, () => {
     expect run_command("ann.keys") == CommandResult { exit_code: 1, stdout }
+  })
+}
+
+test "the printed accidents, the verdict and the exit code agree with the model" with scenarios {
+  set_time_limit(120s)
+  seed = each(1000..1100)
+  world = World(seed, 2 + seed % 4)
+  with_file(world.source(), () => {
+    run = run_command("ann.keys --top 1000")
+    expect run.exit_code == if check_report(world, run.stdout) { 0 } else { 1 }
   })
 }
 

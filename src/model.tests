@@ -4,7 +4,7 @@ import ./parse { parse }
 import ./search { find_accidents }
 import ./worlds { World }
 
-data Computer { mode: Int, asking: Int? = none, typed: List<Int> = [] }
+pub data Computer { mode: Int, asking: Int? = none, typed: List<Int> = [] }
 
 // Every sequence that the computer would take now.
 fn Computer.listening_for(self, world: World) -> List<List<Int>> {
@@ -23,8 +23,13 @@ fn Computer.yes_answers(self, world: World) -> List<List<Int>> {
   }
 }
 
+pub fn Computer.is_toward_yes(self, world: World, key: Int) -> Bool {
+  typed = @typed + [key]
+  @yes_answers(world).any(keys => keys.starts_with(typed))
+}
+
 // Returns the command that it runs, if any.
-fn Computer.press(edit self, world: World, key: Int) -> Int? {
+pub fn Computer.press(edit self, world: World, key: Int) -> Int? {
   typed = @typed + [key]
   sequences = @listening_for(world)
   if sequences.has(typed) { return @complete(world, typed) }
@@ -65,7 +70,7 @@ fn Computer.run(edit self, world: World, id: Int) -> Int {
   id
 }
 
-fn Computer.is_idle(self) -> Bool { @asking is none and @typed.is_empty() }
+pub fn Computer.is_idle(self) -> Bool { @asking is none and @typed.is_empty() }
 
 // The row of a key, and each mark of a ruler in half keys that it reaches.
 fn footprint(world: World, key: Int) -> (Int, List<Int>) {
@@ -78,11 +83,11 @@ fn footprint(world: World, key: Int) -> (Int, List<Int>) {
   panic("each key is in a row")
 }
 
-fn slip_cost(world: World, kind: Str, key: Int) -> Int? {
+pub fn slip_cost(world: World, kind: Str, key: Int) -> Int? {
   world.slips.get("{kind} k{key}") else world.slips.get(kind)
 }
 
-fn miss_cost(world: World, key: Int, other: Int) -> Int? {
+pub fn miss_cost(world: World, key: Int, other: Int) -> Int? {
   if world.slips.get("neighbor k{key} k{other}") is some(cost) { return cost }
   (row, marks) = footprint(world, key)
   (other_row, other_marks) = footprint(world, other)
@@ -161,8 +166,7 @@ fn Hunt.after_key(edit self, trial: Trial, last_hit: Int?, bill: Bill) {
   }
 
   key = last_hit else return
-  typed = trial.real.typed + [key]
-  if bill.slips > 0 and trial.real.yes_answers(@world).any(keys => keys.starts_with(typed)) {
+  if bill.slips > 0 and trial.real.is_toward_yes(@world, key) {
     @hit(trial, key, bill.plus(0))
   } else if @costs[key].double is some(cost) {
     @hit(trial, key, bill.plus(cost))
