@@ -37,7 +37,8 @@
 - A confirmation that a doubled press can answer fails the check, even on a harmless command.
 - Within a mode, or among a question's answers, no sequence may begin with another. Names of keys
   and modes are matched exactly, including their case.
-- A file with no keyboard, no slips or no harmful command is refused.
+- A file with no keyboard, no slips or no harmful command is refused. So is one with a control
+  character other than a tab, or a line break other than LF or CR LF, even in a comment.
 - A suggestion replaces one key or adds one at the end, and no line is changed twice in one report.
   Weak confirmations come first. A change that ends the accident is preferred, then one that adds no
   press, that avoids keys like esc, that mends the most, that moves a harmless command, that uses a

@@ -27,14 +27,18 @@ pub fn Line.misused(self) -> Mistake { @mistake("write this as: {@keyword.usage}
 
 pub fn Line.text(self) -> Text { @words.join(" ") }
 
+// An editor may show one of these as a line break, so a comment could hide what looks like a line.
+fn is_control(c: Char) -> Bool {
+  c is '\u{2028}' | '\u{2029}' or (c != '\t' and unicode.category(c) == :control)
+}
+
 // Leaves out blank lines and comments.
 pub fn split(source: Str) -> List<Line> {
   var lines = List<Line>()
   for at, text in source.trim_prefix("\u{feff}").lines() {
     number = at + 1
 
-    // A file whose lines end in CR alone would otherwise be read as one line.
-    if text.char_list().any(c => c != '\t' and unicode.category(c) == :control) {
+    if text.char_list().any(is_control) {
       fail Mistake { line: number, message: "this line has a control character in it" }
     }
 

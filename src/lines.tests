@@ -8,6 +8,11 @@ test "a misspelled keyword or a control character is a mistake" {
   expect split(each("mode a\u{1b}[2J", "# a\rharmful")) fails Mistake { line: some(1), .. }
 }
 
+test "a word processor's line break can't hide the next line in a comment" {
+  line_break = each("\u{2028}", "\u{2029}", "\u{85}", "\u{b}")
+  expect split("command Erase: d # for junk{line_break}harmful") fails Mistake { line: some(1), .. }
+}
+
 test "a setting may be left out, but not given twice" {
   expect single(split("mode a"), :safe) is none
   expect single(split("mode a\nsafe 3"), :safe)?.number == 2

@@ -1,5 +1,6 @@
 import ./definition { CommandId }
 import ./keyboard { KeyId }
+import ./worlds { World }
 
 const hand = "row 0 a b c y n\nslip double 2\nslip drop 5\n"
 
@@ -83,4 +84,41 @@ test "other mistakes" {
   expect complaint("mode m; command A: a; harmful no") == "6: write this as: harmful"
   expect complaint("mode m; command A: a; {each("yes y", "no n", "otherwise cancel")}")
     == "5: this command's confirmation needs both a 'yes' and a 'no' line"
+}
+
+fn line_blamed(source: Str) -> Int? {
+  _ = parse(source) catch mistake { return mistake.line }
+  none
+}
+
+// Ways to get a line wrong. A name is the helper's own choice, so no spelling of one is wrong.
+fn miswritten(line: Str) -> List<Text> {
+  words = line.words().map(word => "{word}")
+  is_mode = words[0] == "mode"
+  var lines = List<Text>()
+  if words.size > 1 { lines.push(words[0]) }
+  if not is_mode and words[0] != "row" { lines.push("{line} oops") }
+  for at, word in words {
+    if word.ends_with(":") or (is_mode and at > 0) { continue }
+    if words[0] == "row" and at > 1 { continue }
+    lines.push((words[..at] + ["{word}x"] + words[at + 1..]).join(" "))
+  }
+
+  lines
+}
+
+test "a wrong, missing or extra word on any line is refused, with that line's number" {
+  lines = World(each(0..20), 4).source().lines().map(line => "{line}")
+  for at, line in lines {
+    for wrong in miswritten(line) {
+      expect line_blamed((lines[..at] + [wrong] + lines[at + 1..]).join("\n")) == at + 1
+    }
+  }
+}
+
+test "no line can be given twice" {
+  lines = World(each(0..20), 4).source().lines().map(line => "{line}")
+  for at in 0..lines.size {
+    expect line_blamed((lines[..=at] + lines[at..]).join("\n")) == at + 2
+  }
 }
