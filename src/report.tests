@@ -22,7 +22,7 @@ fn aims(definition: Definition) -> List<(CommandId, Bool)> {
 // This edits the file as a helper would, going only by the printed advice, and checks it afresh.
 test "each suggestion leaves a valid file with no accident worse, and the count that it promised" {
   set_time_limit(120s)
-  var lines = World(each(0..80), 6).source().lines().map(line => "{line}")
+  var lines = World(each(0..80), each(3, 6)).source().lines().map(line => "{line}")
   var definition = parse(lines.join("\n"))
   var risks = too_easy(definition)
   plan = make_plan(definition, 3)

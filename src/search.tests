@@ -15,6 +15,14 @@ test "accidents are ranked by score" {
     == ["d > d d = Erase 2", "s > d = Erase 3"]
 }
 
+test "accidents that tie go by the file's order of the intents, and then of the harms" {
+  expect found("""
+    slip neighbor x d 1; slip neighbor x o 1; slip neighbor s d 1; mode m
+    command Cut: x; command Star: s; command Omit: o; harmful; command Erase: d; harmful
+    """)
+    == ["x > o = Omit 1", "x > d = Erase 1", "s > d = Erase 1"]
+}
+
 test "a spare press spills into the next mode" {
   expect found(
     "slip double 2; mode m; command Open: o; then bin; mode bin; command Empty: o; harmful"
