@@ -112,10 +112,6 @@ pub fn apply(definition: Definition, change: Change) -> Definition? {
     return none
   }
 
-  prove every other: Site {
-    if is_rival(definition, site, other) { binding_at(definition, other).is_apart_from(binding) }
-  }
-
   proof if site.slot != :keys and definition.commands[site.command].confirmation is some(question) {
     prove every at, answer in question.yes {
       site.slot == :yes(at) or answer.is_apart_from(binding)

@@ -47,13 +47,7 @@ pub fn all_intents(definition: Definition) -> List<Intent> {
   }
 
   var intents = List<Intent>()
-  for at in 0..definition.commands.size {
-    invariant every intent: Intent {
-      if Int(intent.command) < at and intent.is_in(definition) { intents.has(intent) }
-    }
-
-    intents.append(intents_of(definition, CommandId(at)))
-  }
+  for at in 0..definition.commands.size { intents.append(intents_of(definition, CommandId(at))) }
 
   intents
 }

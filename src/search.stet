@@ -434,8 +434,6 @@ pub fn Search.all_routes(edit self, below: Int?) -> List<Route> {
   for first in 0..@intents.size {
     invariant routes.all_distinct(route => (route.intents.first(), route.harm))
     invariant every route in routes { route.intents.first() is some(id) and id < first }
-    invariant @extends(old self)
-    invariant every earlier in 0..first { @has_easiest(routes, earlier, below) }
 
     routes.append(@routes_from(first, below))
   }

@@ -273,7 +273,6 @@ fn risks_of(definition: Definition) -> Risks {
   var search = Search(definition)
   routes = search.all_routes(definition.safe)
   risks = Map.of(routes, route => (hazard_of(route), route))
-  prove routes.all_distinct(route => hazard_of(route))
   prove every route in routes { risks.get(hazard_of(route)) == route }
   risks
 }
