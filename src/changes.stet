@@ -1,5 +1,5 @@
 // The changes of keys that could be suggested, and what a definition is like after one.
-import ./definition { Binding, Command, CommandId, Definition, Slot, have_no_clash }
+import ./definition { Binding, Command, CommandId, Confirmation, Definition, Slot, have_no_clash }
 import ./keyboard { KeyId }
 import ./protection { is_weak, weak_answers }
 
@@ -83,6 +83,26 @@ fn rivals(definition: Definition, site: Site) -> List<Site> {
     .map(command => Site { command, slot: :keys })
 }
 
+spec fn with_keys(answers: [Binding], at: Size, change: Change) -> [Binding] {
+  answer = answers.get(at) else return answers
+  answers.with_item_at(at, Binding { ..answer, keys: change.keys })
+}
+
+spec fn rebound(command: Command, change: Change) -> Command? {
+  match (change.site.slot, command.confirmation) {
+    (:keys, _) => Command { ..command, binding: Binding { ..command.binding, keys: change.keys } }
+    (:yes(at), some(was)) => Command {
+      ..command,
+      confirmation: Confirmation { ..was, yes: with_keys(was.yes, at, change) },
+    }
+    (:no(at), some(was)) => Command {
+      ..command,
+      confirmation: Confirmation { ..was, no: with_keys(was.no, at, change) },
+    }
+    else => none
+  }
+}
+
 // Each confirmation is still there, and has no weak yes that it didn't have before.
 pub spec fn are_no_weaker(after: [Command], before: [Command]) -> Bool {
   after.size == before.size and every at, command in before {
@@ -96,7 +116,14 @@ pub spec fn are_no_weaker(after: [Command], before: [Command]) -> Bool {
 
 // Returns none if the new keys would clash, or would let a doubled press give a yes.
 pub fn apply(definition: Definition, change: Change) -> Definition? {
-  claim if result is some(changed) { binding_at(changed, change.site).keys == change.keys }
+  // The one binding gets the new keys, and nothing else changes.
+  claim if result is some(changed) {
+    every at, command in definition.commands {
+      changed.commands.get(at)
+        == if at == Int(change.site.command) { rebound(command, change) } else { command }
+    }
+  }
+
   claim if result is some(changed) {
     identical(changed, Definition { ..definition, commands: changed.commands })
   }
