@@ -55,21 +55,40 @@ On four cores, 500 commands take about 2 seconds, or about 45 with `unnoticed 2`
 
 ## How far to trust it
 
-**Proved**
-- An accident's score is the sum of its slips' costs, and a correct press costs nothing.
-- A command with a confirmation runs only when its own question is given a whole yes.
-- If a confirmation counts as protection, no number of spare presses of the key that raised it can
-  answer it. Nor can the spare press of any key that's doubled as the first reply to it.
+The proofs begin with the definition as it was read, and stop before the report is worded. They
+cover any run that finishes.
 
-**Checked on every run,** by replaying each accident before it's reported: its slips turn exactly
-the intended presses into ones that run a harmful command more often than was meant, at the score
-that the search found.
+**Proved**
+- **No accident is missed or made to look harder than it is,** with any number of slips, and the
+  lowest scores come first. [src/ways.stet](src/ways.stet) says what counts as an accident. It
+  follows [NOTES.md](NOTES.md), so it leaves out two keys hit at once, timeouts, and what a command
+  acts on.
+- **An all-clear means that the set is safe.** Apart from `--help`, the exit code is only 0 if the
+  file was accepted, no accident scores less than `safe`, every confirmation counts as protection,
+  and the report was written.
+- **An accident's score is the sum of its slips' costs,** and a correct press costs nothing. Each
+  slip costs what the most specific `slip` line gives, or 0 if it's a doubled press toward a yes
+  after an earlier slip. Each step's effect is what the computer does with that press.
+- **A spare press never runs a command whose confirmation counts as protection,** whatever was typed
+  before. A command with a confirmation runs only when its own question is given a whole yes.
+- A file is refused if its keys clash, or if it has no harmful command.
+
+**Checked on every run.** These checks are proved to be enough, and never to be skipped.
+- Each accident is replayed before it's reported. Its slips turn exactly the intended presses into
+  ones that run a harmful command more often than was meant, each spare press repeats the key just
+  hit, and the score is the one that the search found. Otherwise the program stops.
+- Each change is tried before it's suggested. It's dropped if it clashes, lets a spare press finish
+  a yes that it couldn't before, makes an accident too easy, or makes a too-easy one easier. So it's
+  safe to stop after any of the suggestions, if they're followed in order.
 
 **Only tested**
-- That no accident is missed, and each has its lowest score and the right costs. This is compared
-  with a separate model that tries every placing of up to three slips that have a cost, on 300
-  small random sets.
-- That suggestions help, never clash, and never make an accident too easy, or a too-easy one
-  easier. Each is searched again before it's offered, and tests follow the printed advice on 80
-  random sets. They're chosen one at a time, so they may not be the fewest possible.
-- Reading the file, finding neighbors, and the report's wording and exit code.
+- That the search finishes, that its accidents pass the replay, and how ties are ranked. A separate
+  model tries every placing of every slip on 600 small random sets, which have several rows, costs
+  for single keys and pairs, missing kinds of slip and several answers.
+- The report's wording. On 100 more sets, the printed slips, scores, verdict and exit code are read
+  back and checked by that model. That includes not flagging a sound confirmation.
+- That suggestions are found, that they help, that an accident is compared with the same intent's
+  before the change, and that the printed lines and counts are right. Tests follow the printed
+  advice on 160 random sets. Changes are chosen one at a time, so may not be the fewest possible.
+- The rest of reading the file, including where each key lies. Tests put a wrong, missing or extra
+  word on each line of 20 random files.

@@ -3,6 +3,8 @@
 // This is Dijkstra's search over pairs: where the person thinks they are, and where the computer
 // is. While the two are out of step, the person may go on to any intent of the mode that they think
 // they're in, which is how a spare or missing press spills into what comes next.
+//
+// `stet doc src/search.stet --code` prints this file without its claims and proofs.
 part proofs/search
 
 import ./accident { Accident, price }
@@ -253,6 +255,7 @@ fn Search.try_move(edit self, edit frontier: Frontier, at: Size, move: Move, pla
     unwanted_harm = none
   }
 
+  // The new node is real if the old one is, and a harm is unwanted only if none of it was owed.
   spec node = frontier.visited[at]
   prove every harm: CommandId {
     is_paid = transition?.harm == harm and unwanted_harm is none
