@@ -26,7 +26,8 @@
 - The person may mean any command in any mode, whether or not another leads there. If it has a
   confirmation, they may mean to give any of its answers, including a no.
 - One accident is listed for each first intent and each harm: the one with the lowest score, then
-  the fewest commands, then the fewest slips. Further ties go by the order of the file.
+  the fewest commands, then the fewest slips. If several are that easy, any one is shown. Listed
+  accidents that tie go by the order of the file.
 - A press may land on a neighbor and then be doubled. Each spare press is a slip of its own, and is
   priced by the key that was hit.
 - Later commands are followed only while the computer isn't where the person thinks it is.
