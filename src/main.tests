@@ -112,6 +112,14 @@ test "a yes that ends with one key twice is no protection, however it begins" wi
   })
 }
 
+test "a confirmation is no protection if a doubled press turns its no into a yes" with scenarios {
+  (yes, no) = each(("d y", "y"), ("d y", "n y"), ("y y a", "y a"))
+  with_file("safe 1\n{hand}command Erase: d\nharmful\nyes {yes}\nno {no}", () => {
+    run = run_command("ann.keys")
+    expect run.exit_code == 1 and run.stdout.contains("NO PROTECTION: doubling gives '{yes}'")
+  })
+}
+
 test "a file that can't be read or understood exits with 2" with scenarios {
   with_file(hand + "command Erase: q", () => {
     write_file("empty", "")

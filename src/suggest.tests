@@ -27,6 +27,12 @@ test "a weak confirmation gets a new yes, even if no accident is too easy" {
   expect suggested("slip drop 1; {erase}; yes d; no a", top: 0) == ["d > k"]
 }
 
+test "a weak yes isn't replaced by one that doubling makes out of the no" {
+  definition = define("row 0 d gap n; slip drop 1; {erase}; yes d; no n")
+  plan = make_plan(definition, 0)
+  expect not plan.suggestions.any(each => definition.keyboard.spell(each.change.keys) == "d n")
+}
+
 test "a key like esc isn't made a yes while a letter will do, even if it would mend more" {
   definition = define("""
     row 0 s d gap n gap esc; slip neighbor 1
