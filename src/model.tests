@@ -72,6 +72,39 @@ fn Computer.run(edit self, world: World, id: Int) -> Int {
 
 pub fn Computer.is_idle(self) -> Bool { @asking is none and @typed.is_empty() }
 
+// Whether the question gets a yes if `keys` are each pressed once or more. The first of them has
+// been pressed already.
+fn Computer.can_stutter_into_yes(self, world: World, keys: [Int], spares_left: Int) -> Bool {
+  for at, key in keys.first_items(2) {
+    is_spare = at == 0
+    if is_spare and spares_left == 0 { continue }
+
+    var next = self
+    if next.press(world, key) == @asking { return true }
+
+    // A question that was abandoned may be asked afresh, and then it's not the same question.
+    is_restarted = not @typed.is_empty() and next.typed.is_empty()
+    if next.asking != @asking or is_restarted { continue }
+    if next.can_stutter_into_yes(world, keys[at..], spares_left - (if is_spare { 1 } else { 0 })) {
+      return true
+    }
+  }
+
+  false
+}
+
+// Whether a spare press can be the last of a yes, or spare presses can turn a no into one.
+pub fn can_double_into_yes(world: World, id: Int) -> Bool {
+  shortcut = world.shortcuts[id]
+  question = shortcut.question else return false
+  asked = Computer { mode: shortcut.mode, asking: id }
+  spares = question.yes.sum(answer => answer.size)
+  question.yes.any(answer => (shortcut.keys + answer) is [.., a, b] and a == b)
+    or question.no.any(
+      answer => asked.can_stutter_into_yes(world, shortcut.keys.last_items(1) + answer, spares)
+    )
+}
+
 // The row of a key, and each mark of a ruler in half keys that it reaches.
 fn footprint(world: World, key: Int) -> (Int, List<Int>) {
   for number, row in world.rows {

@@ -1,5 +1,5 @@
 // The proofs stop before the report is worded, so this reads one back and checks it by the model.
-import ./model { Computer, easiest_accidents, miss_cost, slip_cost }
+import ./model { Computer, can_double_into_yes, easiest_accidents, miss_cost, slip_cost }
 import ./worlds { World }
 
 fn between(text: Str, before: Str, after: Str) -> Int {
@@ -58,12 +58,8 @@ fn safe_score(world: World) -> Int {
   world.safe else (1 + (world.slips.values().max() else panic("a world has slips")))
 }
 
-// How many confirmations can be answered by the second of two presses of one key.
 fn weak_count(world: World) -> Int {
-  world.shortcuts.count(
-    shortcut => shortcut.question is some(question)
-      and question.yes.any(answer => (shortcut.keys + answer) is [.., a, b] and a == b)
-  )
+  List.filled_by(world.shortcuts.size, id => can_double_into_yes(world, id)).count(weak => weak)
 }
 
 // Checks a report that shows every accident, and returns whether it should be an all-clear.

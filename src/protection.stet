@@ -78,6 +78,41 @@ pub fn doubled_answer_confirms(definition: Definition, id: CommandId, key: KeyId
   press(definition, press(definition, asked, key).next, key).effect == :ran(id)
 }
 
+// Says no to the command's question, and returns whether the computer takes that for a yes. Each of
+// `are_spare` is one press: a spare one of the key just hit, or else the no's next key.
+pub fn doubled_no_confirms(
+  definition: Definition,
+  id: CommandId,
+  no: Binding,
+  are_spare: [Bool],
+) -> Bool {
+  require Int(id) < definition.commands.size
+  require definition.commands[id].confirmation is some(confirmation) and confirmation.no.has(no)
+  proved require definition.commands[id].has_distinct_answers()
+
+  // However its keys and the key that asked are doubled, that never happens to a protected command.
+  claim if is_protected(definition.commands[id]) { not result }
+
+  command = definition.commands[id]
+  var state = State { mode: command.mode, question: id }
+  var key = command.binding.keys[command.binding.keys.size - 1], rest = no.keys[..]
+  for is_spare in are_spare {
+    if not is_spare {
+      key = rest.first() else return false
+      rest = rest[1..]
+    }
+
+    response = press(definition, state, key)
+    if response.effect is not :waiting | :ignored or response.next.question != id {
+      return response.effect == :ran(id)
+    }
+
+    state = response.next
+  }
+
+  false
+}
+
 // Whatever has been typed, and whichever key is doubled, the spare press never runs a command whose
 // confirmation counts as protection.
 pub proof fn no_spare_press_confirms(

@@ -1,5 +1,8 @@
 import ./definition { ModeId }
+import ./model { can_double_into_yes }
+import ./parse { parse }
 import ./samples { define, keys_named }
+import ./worlds { World }
 
 fn erasing(keys: Str, confirmation: Str) -> Definition {
   define("row 0 x d y n; slip drop 1; mode m; command Erase: {keys}; harmful; {confirmation}")
@@ -28,4 +31,20 @@ test "spare presses do run a command with a weak confirmation" {
 test "a doubled key does give an answer that's the same key twice" {
   definition = erasing("d", "yes y y; no n")
   expect doubled_answer_confirms(definition, CommandId(0), keys_named(definition, "y")[0])
+}
+
+test "a doubled key does turn a no into a yes that repeats the key that asks" {
+  definition = erasing("d", "yes d y; no y")
+  no = definition.commands[0].binding_in(:no(0))
+  expect doubled_no_confirms(definition, CommandId(0), no, [true, false])
+  expect not doubled_no_confirms(definition, CommandId(0), no, [false, true])
+}
+
+test "a confirmation is protection just when the model can't double its way into a yes" {
+  seed = each(0..1000)
+  world = World(seed, 2 + seed % 3)
+  for id, command in parse(world.source()).commands {
+    if command.confirmation is none { continue }
+    expect is_protected(command) == not can_double_into_yes(world, id)
+  }
 }
