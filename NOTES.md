@@ -5,10 +5,10 @@
   person has slipped, a doubled press that goes toward a confirmation's yes is listed at a cost of
   0, even if their file gives no doubled presses. The other reading, that it costs what any doubled
   press does, would let that confirmation make an accident look harder.
-- **Can a doubled press answer `y y`, or `a y y`?** Taken as yes: a confirmation is no protection
-  if a spare press can be the one that runs the command. An accident still has to account for the
-  earlier keys. `y y a` ends on a fresh press, so it counts as protection, even beside `no y a`. The
-  doubled press that turns that no into a yes is listed as an accident.
+- **When can a doubled press answer a confirmation?** Taken as: when a spare press can be the last
+  of a yes (`y y`, `a y y`), or when spare presses turn a no into a yes (`d` asks, `yes d enter`,
+  `no enter`). An accident still has to account for the yes's other keys. A doubled press that only
+  says no, or that abandons the question, doesn't count.
 - **Is a neighboring press made in place of the intended one, or as well?** In place of it.
   Pressing two keys with one finger isn't looked for.
 

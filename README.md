@@ -70,15 +70,16 @@ cover any run that finishes.
   slip costs what the most specific `slip` line gives, or 0 if it's a doubled press toward a yes
   after an earlier slip. Each step's effect is what the computer does with that press.
 - **A spare press never runs a command whose confirmation counts as protection,** whatever was typed
-  before. A command with a confirmation runs only when its own question is given a whole yes.
+  before, and spare presses never turn a no to its question into a yes. A command with a
+  confirmation runs only when its own question is given a whole yes.
 - A file is refused if its keys clash, or if it has no harmful command.
 
 **Checked on every run.** These checks are proved to be enough, and never to be skipped.
 - Each accident is replayed before it's reported. Its slips turn exactly the intended presses into
   ones that run a harmful command more often than was meant, each spare press repeats the key just
   hit, and the score is the one that the search found. Otherwise the program stops.
-- Each change is tried before it's suggested. It's dropped if it clashes, lets a spare press finish
-  a yes that it couldn't before, makes an accident too easy, or makes a too-easy one easier. So it's
+- Each change is tried before it's suggested. It's dropped if it clashes, lets doubling give a yes
+  that it couldn't before, makes an accident too easy, or makes a too-easy one easier. So it's
   safe to stop after any of the suggestions, if they're followed in order.
 
 **Only tested**

@@ -17,6 +17,11 @@ pub type Stray =
 // Any one of the answers in `yes` runs the command.
 pub data Confirmation { yes: List<Binding>, no: List<Binding>, otherwise: Stray }
 
+pub fn Confirmation.has_answer_beginning(self, typed: [KeyId]) -> Bool {
+  @yes.any(answer => answer.keys.starts_with(typed))
+    or @no.any(answer => answer.keys.starts_with(typed))
+}
+
 pub data Command {
   name: Text,
   mode: ModeId,

@@ -45,9 +45,8 @@ fn as_answer(definition: Definition, state: State, id: CommandId) -> Response? {
     return Response { next: State { mode: state.mode }, effect: :refused(id) }
   }
 
-  is_begun = confirmation.yes.any(answer => answer.keys.starts_with(state.typed))
-    or confirmation.no.any(answer => answer.keys.starts_with(state.typed))
-  if is_begun { Response { next: state, effect: :waiting } } else { none }
+  if not confirmation.has_answer_beginning(state.typed) { return none }
+  Response { next: state, effect: :waiting }
 }
 
 // Returns none for a stray key.

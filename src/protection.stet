@@ -1,12 +1,41 @@
 // A confirmation never counts as protection if a doubled press can answer it.
-import ./definition { Binding, Command, CommandId, Definition }
+part proofs/protection
+
+import ./definition { Binding, Command, CommandId, Confirmation, Definition }
 import ./keyboard { KeyId }
 import ./machine { State, press }
 
-// An answer is weak if its last key repeats the one before, which may be the key that asks.
-pub fn is_weak(command: Command, answer: Binding) -> Bool {
-  before_last = answer.keys.get(answer.keys.size - 2) else command.binding.keys.last()
-  answer.keys.last() == before_last
+// Whether the first `done` keys of `yes` can become all of it, when `last` has just been hit and
+// `rest` is still to be typed, if any of those keys may be doubled.
+fn can_finish(
+  question: Confirmation,
+  yes: [KeyId],
+  done: Size,
+  last: KeyId,
+  rest: [KeyId],
+) -> Bool {
+  decreases rest.size + yes.size - done
+
+  needed = yes.get(done) else return true
+  if last == needed and can_finish(question, yes, done + 1, last, rest) { return true }
+
+  key = rest.first() else return false
+  if key == needed { return can_finish(question, yes, done + 1, key, rest[1..]) }
+
+  // Any other key spoils this yes, unless the computer ignores it.
+  question.otherwise == :ignore
+    and not question.has_answer_beginning(yes[..done] + [key])
+    and can_finish(question, yes, done, key, rest[1..])
+}
+
+// A yes is weak if its last key repeats the one before, which may be the key that asks, or if
+// doubled presses can turn a no into it.
+pub fn is_weak(command: Command, yes: Binding) -> Bool {
+  asking = command.binding.keys[command.binding.keys.size - 1]
+  before_last = yes.keys.get(yes.keys.size - 2) else asking
+  yes.keys.last() == before_last
+    or (command.confirmation is some(question)
+      and question.no.any(no => can_finish(question, yes.keys, 0, asking, no.keys)))
 }
 
 pub fn weak_answers(command: Command) -> List<Binding> {
@@ -88,7 +117,6 @@ pub fn doubled_no_confirms(
 ) -> Bool {
   require Int(id) < definition.commands.size
   require definition.commands[id].confirmation is some(confirmation) and confirmation.no.has(no)
-  proved require definition.commands[id].has_distinct_answers()
 
   // However its keys and the key that asked are doubled, that never happens to a protected command.
   claim if is_protected(definition.commands[id]) { not result }
@@ -97,14 +125,44 @@ pub fn doubled_no_confirms(
   var state = State { mode: command.mode, question: id }
   var key = command.binding.keys[command.binding.keys.size - 1], rest = no.keys[..]
   for is_spare in are_spare {
+    invariant state.question == id
+    invariant if is_protected(command) and command.confirmation is some(question) {
+      every yes in question.yes { is_out_of_reach(question, yes.keys, state.typed, key, rest) }
+    }
+
+    spec key_before = key
+    spec rest_before = rest
     if not is_spare {
       key = rest.first() else return false
       rest = rest[1..]
     }
 
     response = press(definition, state, key)
+    proof if is_protected(command) and command.confirmation is some(question) {
+      prove every yes in question.yes {
+        is_out_of_reach(question, yes.keys, state.typed + [key], key, rest)
+      } by {
+        stays_out_of_reach(question, yes.keys, state.typed, key_before, rest_before)
+      }
+    }
+
     if response.effect is not :waiting | :ignored or response.next.question != id {
       return response.effect == :ran(id)
+    }
+
+    proof if is_protected(command) and command.confirmation is some(question) {
+      prove if response.effect == :waiting { response.next.typed == state.typed + [key] }
+      prove if response.effect == :ignored {
+        response.next.typed == state.typed
+          and question.otherwise == :ignore
+          and not question.has_answer_beginning(state.typed + [key])
+      }
+
+      prove every yes in question.yes {
+        is_out_of_reach(question, yes.keys, response.next.typed, key, rest)
+      } by {
+        stays_out_of_reach(question, yes.keys, state.typed, key_before, rest_before)
+      }
     }
 
     state = response.next
