@@ -33,6 +33,21 @@ test "a weak yes isn't replaced by one that doubling makes out of the no" {
   expect not plan.suggestions.any(each => definition.keyboard.spell(each.change.keys) == "d n")
 }
 
+test "if no other yes will do, a weak confirmation gets another key to ask it" {
+  plan = make_plan(define("row 0 d gap n; slip drop 1; {erase}; yes d; no n"), 0)
+  expect is_protected(plan.definition.commands[0])
+}
+
+test "a command that's run by mistake on the way to the harm may be the one to move" {
+  definition = define("""
+    row 0 a b; slip neighbor 1; mode home; command Mail: a; then inbox
+    mode letter; command Erase: a b; harmful; command Send: b; harmful; then home
+    mode inbox; command Open: a b; then letter; command Reply: b; then letter
+    """)
+  moved = make_plan(definition, 10).suggestions.map(each => each.change.site.command)
+  expect moved.map(id => definition.title(id)) == ["Reply (inbox)"]
+}
+
 test "a key like esc isn't made a yes while a letter will do, even if it would mend more" {
   definition = define("""
     row 0 s d gap n gap esc; slip neighbor 1
