@@ -1,3 +1,4 @@
+import ./changes { apply, changes_at, sites_of }
 import ./parse { parse }
 import ./samples { define }
 import ./search { find_accidents }
@@ -55,6 +56,38 @@ test "each suggestion leaves a valid file with no accident worse, and the count 
 
     definition = changed
     risks = after
+  }
+}
+
+// Each definition that's one key of this command away, and makes no accident worse.
+fn allowed_changes(definition: Definition, id: CommandId) -> List<Definition> {
+  risks = too_easy(definition)
+  sites_of(definition, id)
+    .flat_map(site => changes_at(definition, site))
+    .filter_map(change => apply(definition, change))
+    .filter(
+      changed => too_easy(changed)
+        .all((hazard, score) => risks.get(hazard) is some(before) and before <= score)
+    )
+}
+
+test "when the advice has nothing to offer, no key of a command that's involved would help" {
+  set_time_limit(120s)
+  definition = parse(World(each(0..400), 2).source())
+  if not make_plan(definition, 1).suggestions.is_empty() { return }
+
+  for id: CommandId, command in definition.commands {
+    weak_count = weak_answers(command).size
+    if weak_count == 0 { continue }
+    for changed in allowed_changes(definition, id) {
+      expect weak_answers(changed.commands[id]).size == weak_count
+    }
+  }
+
+  (hazard, score) = too_easy(definition).map((ends, cost) => (ends, cost)).first() else return
+  shown = describe_accident(definition, find_accidents(definition)[0])
+  for id in definition.command_ids().filter(each => shown.contains(definition.title(each))) {
+    for changed in allowed_changes(definition, id) { expect too_easy(changed).get(hazard) == score }
   }
 }
 
