@@ -40,6 +40,8 @@
   and modes are matched exactly, including their case.
 - A file with no keyboard, no slips or no harmful command is refused. So is one with a control
   character other than a tab, or a line break other than LF or CR LF, even in a comment.
+- Only the commands involved are changed: those that are meant, asked about or run in an accident.
+  A weak confirmation gets a new yes, or if none will do, other keys to ask it or to say no.
 - A suggestion replaces one key or adds one at the end, and no line is changed twice in one report.
   Weak confirmations come first. A change that ends the accident is preferred, then one that adds no
   press, that avoids keys like esc, that mends the most, that moves a harmless command, that uses a

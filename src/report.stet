@@ -7,7 +7,7 @@ import ./intents { Intent, all_intents }
 import ./machine { Effect }
 import ./protection { is_protected, weak_answers }
 import ./slips { Move }
-import ./suggest { Plan, Reason, Suggestion }
+import ./suggest { Plan, Suggestion }
 import ./ways { Way, none_is_missed }
 
 fn too_easy_count(definition: Definition, accidents: [Accident]) -> Int {
@@ -173,9 +173,13 @@ fn new_line(definition: Definition, change: Change) -> Text {
   }
 }
 
-fn describe_reason(definition: Definition, reason: Reason) -> Text {
-  match reason {
-    :weak_confirmation(_) => "A doubled press can't give this answer."
+fn describe_reason(definition: Definition, suggestion: Suggestion) -> Text {
+  match suggestion.reason {
+    :weak_yes(site) => if site == suggestion.change.site {
+      "A doubled press can't give this answer."
+    } else {
+      "A doubled press can't give the yes on line {binding_at(definition, site).line}."
+    }
     :accident(hazard) => {
       intent = describe_intent(definition, all_intents(definition)[hazard.intent])
       "It's harder to slip from {intent} into an unwanted {definition.title(hazard.harm)}."
@@ -196,7 +200,7 @@ fn describe_suggestion(definition: Definition, suggestion: Suggestion) -> Text {
   instruction =
     "{verb} '{keyboard.spell(change.keys)}' in place of '{keyboard.spell(present.keys)}'"
   details = """
-    {describe_reason(definition, suggestion.reason)}
+    {describe_reason(definition, suggestion)}
     Accidents that are too easy: {suggestion.too_easy_before} before, {suggestion.too_easy_after} after.
     Change line {present.line} to: {new_line(definition, change)}
     """
@@ -205,7 +209,8 @@ fn describe_suggestion(definition: Definition, suggestion: Suggestion) -> Text {
 
 fn conclusion(plan: Plan) -> Text {
   if plan.suggestions.is_empty() {
-    return "No change of a single key helps with what's shown without making something worse.\n"
+    return "No change of a single key in the commands involved helps with what's shown\n"
+      + "without making something worse.\n"
   }
 
   var text = "Make the changes in order, as each counts on those before it. Then:\n"

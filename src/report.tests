@@ -1,4 +1,4 @@
-import ./changes { apply, changes_at, sites_of }
+import ./changes { Site, apply, changes_at, sites_of }
 import ./parse { parse }
 import ./samples { define }
 import ./search { find_accidents }
@@ -49,7 +49,7 @@ test "each suggestion leaves a valid file with no accident worse, and the count 
         key = (Int(hazard.intent), hazard.harm)
         expect after.get(key) != risks.get(key)
       }
-      :weak_confirmation(id) => {
+      :weak_yes(Site { command: id, .. }) => {
         expect weak_answers(changed.commands[id]).size < weak_answers(definition.commands[id]).size
       }
     }
@@ -97,5 +97,12 @@ test "the advice says when it leaves accidents, and when it has nothing to offer
   expect conclusion(make_plan(definition, 1)).ends_with(
     "1 accident is too easy (scoring less than 9).\nCheck the changed file again to see what's left.\n"
   )
-  expect conclusion(make_plan(definition, 0)).starts_with("No change of a single key helps")
+  expect conclusion(make_plan(definition, 0))
+    .starts_with("No change of a single key in the commands involved helps")
+}
+
+test "a change that mends a yes from another line says which yes" {
+  definition = define("row 0 d gap n; slip drop 1; mode m; command Erase: d; harmful; yes d; no n")
+  expect advice(definition, make_plan(definition, 0))
+    .contains("use 'n' in place of 'd'\n   A doubled press can't give the yes on line 6.\n")
 }

@@ -18,7 +18,7 @@ pub data Hazard { intent: IntentId, harm: CommandId }
 // The accidents that are too easy.
 type Risks = Map<Hazard, Route>
 
-pub type Reason = weak_confirmation(CommandId) | accident(Hazard)
+pub type Reason = weak_yes(Site) | accident(Hazard)
 
 pub data Suggestion { change: Change, reason: Reason, too_easy_before: Int, too_easy_after: Int }
 
@@ -136,7 +136,7 @@ fn Plan.risks_if_no_worse(self, changed: Definition, intents: [IntentId]) -> Ris
 // to rank the candidates, and only the best then need the whole search.
 fn Plan.intents_at_stake(self, reason: Reason, sites: [Site]) -> List<IntentId> {
   harm = match reason {
-    :weak_confirmation(command) => command
+    :weak_yes(site) => site.command
     :accident(hazard) => hazard.harm
   }
 
@@ -183,6 +183,7 @@ fn Plan.assess(
   avoided: Set<KeyId>,
 ) -> Candidate? {
   changed = try apply(@definition, change)
+  if reason is :weak_yes(site) and is_weak_yes(changed, site) { return none }
 
   // Most changes don't help, and a search from one intent is enough to see that.
   var is_partial = false
@@ -257,11 +258,15 @@ fn Plan.improve(edit self, reason: Reason, sites: [Site]) -> Bool {
   false
 }
 
-// The bindings of the commands that were meant, and of the one that does the harm.
+// The bindings of the commands that were meant, and of those asked about or run by mistake.
 fn sites_on(definition: Definition, route: Route) -> List<Site> {
-  intents = all_intents(definition)
-  var commands = Set.of(route.intents.map(id => intents[id].command))
-  commands.add(route.harm)
+  accident = Search(definition).accident(route)
+  var commands = Set.of(accident.intents.map(intent => intent.command))
+  commands.add(accident.harm)
+  for step in accident.steps {
+    if step.effect is some(:asked(id) | :ran(id)) { commands.add(id) }
+  }
+
   commands.keys().flat_map(command => sites_of(definition, command))
 }
 
@@ -284,7 +289,10 @@ pub fn make_plan(definition: Definition, top: Size) -> Plan {
   var plan = Plan { original: proof_only(definition), definition, risks: risks_of(definition) }
   hazards = plan.risks.keys()
   for site in all_sites(definition) {
-    if is_weak_yes(definition, site) { _ = plan.improve(:weak_confirmation(site.command), [site]) }
+    if not is_weak_yes(plan.definition, site) or plan.improve(:weak_yes(site), [site]) { continue }
+
+    // No other yes will do, but this one may be sound with other keys to ask or to say no.
+    _ = plan.improve(:weak_yes(site), sites_of(definition, site.command))
   }
 
   for hazard in hazards.first_items(top) {
