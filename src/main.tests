@@ -133,6 +133,15 @@ test "a file that can't be read or understood exits with 2" with scenarios {
   })
 }
 
+// Read as `Call: 1`, this set is safe. But hitting 9 in place of # erases.
+test "a phone's # key isn't taken for a comment, and so for an all-clear" with scenarios {
+  keypad = "row 0 1 2 3\nrow 0 4 5 6\nrow 0 7 8 9\nrow 0 * 0 #\nslip neighbor 1\nmode phone\n"
+  with_file(keypad + "command Call: 1 #\ncommand Erase: 9\nharmful", () => {
+    run = run_command("ann.keys")
+    expect run.exit_code == 2 and run.stderr.contains("line 4") and run.stderr.contains("hash")
+  })
+}
+
 test "a report that's lost exits with 3" with scenarios {
   with_file(hand + weak_confirmation, () => {
     process = start_command("ann.keys")
