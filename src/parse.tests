@@ -1,5 +1,5 @@
 import ./definition { CommandId }
-import ./keyboard { KeyId }
+import ./keyboard { Cap, KeyId }
 import ./worlds { World }
 
 const hand = "row 0 a b c y n\nslip double 2\nslip drop 5\n"
@@ -121,4 +121,19 @@ test "no line can be given twice" {
   for at in 0..lines.size {
     expect line_blamed((lines[..=at] + lines[at..]).join("\n")) == at + 2
   }
+}
+
+test "a key that ends a row may be named by any sign, and is never misread" {
+  // A cost for the one key would get most misread files refused for another reason.
+  source = World { ..World(each(0..60), 10), slips: Map.of_pairs([("drop", 1)]) }.source()
+  name = "{Char(u8(each(33..127)))}"
+  expected = parse(source)
+  renamed = parse(source.replace("k9", name)) catch _ {
+    expect name == "#"
+    return
+  }
+
+  expect renamed.commands == expected.commands
+  expect renamed.keyboard.caps
+    == expected.keyboard.caps.map(cap => Cap { ..cap, name: cap.name.replace("k9", name) })
 }
