@@ -39,7 +39,8 @@
 - Within a mode, or among a question's answers, no sequence may begin with another. Names of keys
   and modes are matched exactly, including their case.
 - A file with no keyboard, no slips or no harmful command is refused. So is one with a control
-  character other than a tab, or a line break other than LF or CR LF, even in a comment.
+  character other than a tab, or a line break other than LF or CR LF, even in a comment. So is one
+  with a bare `#` after a line's words, which was probably meant as a key.
 - Only the commands involved are changed: those that are meant, asked about or run in an accident.
   A weak confirmation gets a new yes, or if none will do, other keys to ask it or to say no.
 - A suggestion replaces one key or adds one at the end, and no line is changed twice in one report.

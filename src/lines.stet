@@ -32,6 +32,12 @@ fn is_control(c: Char) -> Bool {
   c is '\u{2028}' | '\u{2029}' or (c != '\t' and unicode.category(c) == :control)
 }
 
+// A comment that says nothing, such as `#` or `#:2`, was most likely meant as the line's last key.
+fn is_hash_key(comment: [Text]) -> Bool {
+  says_more = comment.get(1) is some(next) and not next.starts_with("#")
+  comment[0].cut(':').0 == "#" and not says_more
+}
+
 // Leaves out blank lines and comments.
 pub fn split(source: Str) -> List<Line> {
   var lines = List<Line>()
@@ -43,7 +49,14 @@ pub fn split(source: Str) -> List<Line> {
     }
 
     var words = unicode.words(text).map(word => "{word}")
-    if words.find_where(word => word.starts_with("#")) is some(comment) { words.truncate(comment) }
+    if words.find_where(word => word.starts_with("#")) is some(comment) {
+      if comment > 0 and is_hash_key(words[comment..]) {
+        fail Mistake { line: number, message: "'#' starts a comment, so call that key 'hash'" }
+      }
+
+      words.truncate(comment)
+    }
+
     if words.is_empty() { continue }
 
     first = words.remove(0)

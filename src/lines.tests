@@ -13,6 +13,16 @@ test "a word processor's line break can't hide the next line in a comment" {
   expect split("command Erase: d # for junk{line_break}harmful") fails Mistake { line: some(1), .. }
 }
 
+test "a # that ends a line's words is a mistake, but a comment that says something isn't" {
+  expect split("row 0 a {each("#", "#:2", "#  # the last row")}") fails Mistake {
+    line: some(1),
+    ..,
+  }
+
+  expect split("#\n# #\nrow 0 a {each("# b", "#b", "## b")}")
+    == [Line { number: 3, keyword: :row, words: ["0", "a"] }]
+}
+
 test "a setting may be left out, but not given twice" {
   expect single(split("mode a"), :safe) is none
   expect single(split("mode a\nsafe 3"), :safe)?.number == 2
