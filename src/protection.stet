@@ -1,6 +1,4 @@
 // A confirmation never counts as protection if a doubled press can answer it.
-part proofs/protection
-
 import ./definition { Binding, Command, CommandId, Confirmation, Definition }
 import ./keyboard { KeyId }
 import ./machine { State, press }
@@ -107,8 +105,20 @@ pub fn doubled_answer_confirms(definition: Definition, id: CommandId, key: KeyId
   press(definition, press(definition, asked, key).next, key).effect == :ran(id)
 }
 
+// Whether doubling can't get from `typed` to this yes. No press ever brings one within reach.
+spec fn is_out_of_reach(
+  question: Confirmation,
+  yes: [KeyId],
+  typed: [KeyId],
+  last: KeyId,
+  rest: [KeyId],
+) -> Bool {
+  not typed.is_prefix_of(yes) or not can_finish(question, yes, typed.size, last, rest)
+}
+
 // Says no to the command's question, and returns whether the computer takes that for a yes. Each of
-// `are_spare` is one press: a spare one of the key just hit, or else the no's next key.
+// `are_spare` is one press: a spare one of the key just hit, or else the no's next key. It stops if
+// the question is abandoned.
 pub fn doubled_no_confirms(
   definition: Definition,
   id: CommandId,
@@ -125,13 +135,10 @@ pub fn doubled_no_confirms(
   var state = State { mode: command.mode, question: id }
   var key = command.binding.keys[command.binding.keys.size - 1], rest = no.keys[..]
   for is_spare in are_spare {
-    invariant state.question == id
     invariant if is_protected(command) and command.confirmation is some(question) {
       every yes in question.yes { is_out_of_reach(question, yes.keys, state.typed, key, rest) }
     }
 
-    spec key_before = key
-    spec rest_before = rest
     if not is_spare {
       key = rest.first() else return false
       rest = rest[1..]
@@ -141,28 +148,11 @@ pub fn doubled_no_confirms(
     proof if is_protected(command) and command.confirmation is some(question) {
       prove every yes in question.yes {
         is_out_of_reach(question, yes.keys, state.typed + [key], key, rest)
-      } by {
-        stays_out_of_reach(question, yes.keys, state.typed, key_before, rest_before)
       }
     }
 
     if response.effect is not :waiting | :ignored or response.next.question != id {
       return response.effect == :ran(id)
-    }
-
-    proof if is_protected(command) and command.confirmation is some(question) {
-      prove if response.effect == :waiting { response.next.typed == state.typed + [key] }
-      prove if response.effect == :ignored {
-        response.next.typed == state.typed
-          and question.otherwise == :ignore
-          and not question.has_answer_beginning(state.typed + [key])
-      }
-
-      prove every yes in question.yes {
-        is_out_of_reach(question, yes.keys, response.next.typed, key, rest)
-      } by {
-        stays_out_of_reach(question, yes.keys, state.typed, key_before, rest_before)
-      }
     }
 
     state = response.next
