@@ -8,9 +8,19 @@
 - **When can a doubled press answer a confirmation?** Taken as: when a spare press can be the last
   of a yes (`y y`, `a y y`), or when spare presses turn a no into a yes (`d` asks, `yes d enter`,
   `no enter`). An accident still has to account for the yes's other keys. A doubled press that only
-  says no, or that abandons the question, doesn't count.
+  says no doesn't count. Nor does one that abandons the question and asks it again (`d` asks,
+  `yes y`, `no d y`, `otherwise restart`), though that's listed as an accident.
 - **Is a neighboring press made in place of the intended one, or as well?** In place of it.
-  Pressing two keys with one finger isn't looked for.
+  Pressing two keys with one finger isn't looked for, so a set can pass with its yes right beside
+  the key that asks. The alternative is a fourth kind of slip, with a cost of its own.
+- **Does it matter what a command acts on?** Taken as no, since the file doesn't say. So a set can
+  pass although a doubled "next" gets the wrong letter deleted. Marking "next" as `harmful` finds
+  that slip.
+- **Should a comment need a line of its own?** It doesn't now, so a `#` that's meant as a key in the
+  middle of a line (`command Call: 1 # 2`) hides the rest with no warning, unless it also ends some
+  line. Requiring it would close that, but would refuse files like the example.
+- **Can a key be in two places?** Not now. For a tall enter or a second shift, give one place, and
+  a `slip neighbor` line for each key that touches the other.
 
 ## Rules that must always hold
 1. The slips listed for an accident turn exactly what I meant to press into presses that run a
@@ -31,8 +41,7 @@
 - A press may land on a neighbor and then be doubled. Each spare press is a slip of its own, and is
   priced by the key that was hit.
 - Later commands are followed only while the computer isn't where the person thinks it is.
-- A harmful command that was meant and only runs late is no accident. What a command acts on isn't
-  known, so deleting the wrong letter after a doubled "next" isn't found.
+- A harmful command that was meant and only runs late is no accident.
 - Nothing times out: a half-typed command or a question waits for the next key.
 - A no leaves the person in the same mode.
 - A confirmation that a doubled press can answer fails the check, even on a harmless command.

@@ -51,7 +51,8 @@ indenting is optional. A word that begins with `#` starts a comment, so call tha
 | `yes y`, `no n` | It asks for confirmation, and these keys answer. Give both, and repeat either line for each other answer that works. |
 | `otherwise ignore` | Like `stray`, for a wrong key at the confirmation. It's `ignore` by default. |
 
-On four cores, 500 commands take about 2 seconds, or about 45 with `unnoticed 2`.
+On four cores, 500 commands take about 2 seconds, or about 45 with `unnoticed 2`. The time
+grows quickly with `unnoticed` and `safe`: 100 commands take about a minute with `unnoticed 10`.
 
 ## How far to trust it
 
@@ -70,8 +71,9 @@ cover any run that finishes.
   slip costs what the most specific `slip` line gives, or 0 if it's a doubled press toward a yes
   after an earlier slip. Each step's effect is what the computer does with that press.
 - **A spare press never runs a command whose confirmation counts as protection,** whatever was typed
-  before, and spare presses never turn a no to its question into a yes. A command with a
-  confirmation runs only when its own question is given a whole yes.
+  before. Nor can spare presses turn a no into a yes, unless one abandons the question and it's
+  asked again, which is listed as an accident. A command with a confirmation runs only when its own
+  question is given a whole yes.
 - A file is refused if its keys clash, or if it has no harmful command.
 
 **Checked on every run.** These checks are proved to be enough, and never to be skipped.
@@ -87,9 +89,11 @@ cover any run that finishes.
   model tries every placing of every slip on 600 small random sets, which have several rows, costs
   for single keys and pairs, missing kinds of slip and several answers.
 - The report's wording. On 100 more sets, the printed slips, scores, verdict and exit code are read
-  back and checked by that model. That includes not flagging a sound confirmation.
+  back and checked by that model.
+- That a sound confirmation isn't flagged. The model judges those of 1,000 random sets.
 - That suggestions are found, that they help, that an accident is compared with the same intent's
   before the change, and that the printed lines and counts are right. Tests follow the printed
-  advice on 160 random sets. Changes are chosen one at a time, so may not be the fewest possible.
+  advice on 160 random sets. On 400 more, when it offers nothing, they try every change to the
+  commands involved. Changes are chosen one at a time, so may not be the fewest possible.
 - The rest of reading the file, including where each key lies. Tests put a wrong, missing or extra
-  word on each line of 20 random files.
+  word on each line of 20 random files, and name a key by each ASCII sign in 60 more.
