@@ -142,6 +142,53 @@ test "a phone's # key isn't taken for a comment, and so for an all-clear" with s
   })
 }
 
+test "a # among a line's keys is refused, wherever it is" with scenarios {
+  keypad = "row 0 1 2 3 A\nrow 0 4 5 6 B\nrow 0 7 8 9 C\nrow 0 * 0"
+  phone = "mode phone\ncommand Call daughter: 1 # 1\ncommand Erase messages: C\nharmful\n"
+  (source, line) = each(
+    ("{keypad} # D\nslip neighbor 3\n{phone}", 4),
+    ("{keypad} hash D\nslip neighbor 3\n{phone}", 7),
+    (
+      "row 0 1 2 3\nrow 0 4 5 6\nrow 0 7 8 9\nrow 0 * 0 hash\nslip neighbor 3 # 1\nmode phone\n"
+        + "command Call daughter: 3\ncommand Erase messages: hash\nharmful\n",
+      5,
+    ),
+    (
+      "row 0 d gap y gap n\nslip neighbor 3\nmode inbox\ncommand Delete: d\nharmful\n"
+        + "yes y #she knows this one\nno n\n",
+      6,
+    ),
+  )
+  stderr = "steady: ann.keys, line {line}: '#' can't be on a line that names keys: "
+    + "call that key 'hash', and give a comment a line of its own\n"
+  with_file(source, () => {
+    expect run_command("ann.keys") == CommandResult { exit_code: 2, stderr }
+  })
+}
+
+test "a comment may have its own line, or follow a line that names no keys" with scenarios {
+  source = """
+    # Her keys
+    row 0 d gap y gap n
+    slip neighbor 3
+    safe 5 # one slip mustn't do
+    mode inbox # where she starts
+      # command Old: y
+    command Delete: d
+    harmful # there's no bin
+    yes y
+    no n
+    """
+  stdout = """
+    No accident is too easy (scoring less than 5).
+
+    Command         Easiest accident  Confirmation
+    Delete (inbox)  out of reach      needs a fresh press
+
+    """
+  with_file(source, () => { expect run_command("ann.keys") == CommandResult { stdout } })
+}
+
 test "a report that's lost exits with 3" with scenarios {
   with_file(hand + weak_confirmation, () => {
     process = start_command("ann.keys")
