@@ -38,34 +38,46 @@ fn is_hash_key(comment: [Text]) -> Bool {
   comment[0].cut(':').0 == "#" and not says_more
 }
 
+// Returns none for a line that's blank, or only a comment.
+fn read_line(number: Int, text: Str) -> Line? {
+  // A line that names keys is refused, or else read to its last word.
+  claim if succeeds
+      and unicode.words(text) is [first, ..]
+      and first is "row" | "slip" | "command" | "yes" | "no" {
+    result is some(line)
+      and line.keyword.name == first
+      and line.words == unicode.words(text)[1..].map(word => "{word}")
+  }
+
+  if text.char_list().any(is_control) {
+    fail Mistake { line: number, message: "this line has a control character in it" }
+  }
+
+  var words = unicode.words(text).map(word => "{word}")
+  if words.find_where(word => word.starts_with("#")) is some(comment) {
+    if comment > 0 and is_hash_key(words[comment..]) {
+      fail Mistake { line: number, message: "'#' starts a comment, so call that key 'hash'" }
+    }
+
+    words.truncate(comment)
+  }
+
+  if words.is_empty() { return none }
+
+  first = words.remove(0)
+  keyword = Keyword.from_name(first) else {
+    known = Keyword.all.map(each => each.name).join(", ")
+    fail Mistake { line: number, message: "a line can't begin with '{first}', only with {known}" }
+  }
+
+  Line { number, keyword, words }
+}
+
 // Leaves out blank lines and comments.
 pub fn split(source: Str) -> List<Line> {
   var lines = List<Line>()
   for at, text in source.trim_prefix("\u{feff}").lines() {
-    number = at + 1
-
-    if text.char_list().any(is_control) {
-      fail Mistake { line: number, message: "this line has a control character in it" }
-    }
-
-    var words = unicode.words(text).map(word => "{word}")
-    if words.find_where(word => word.starts_with("#")) is some(comment) {
-      if comment > 0 and is_hash_key(words[comment..]) {
-        fail Mistake { line: number, message: "'#' starts a comment, so call that key 'hash'" }
-      }
-
-      words.truncate(comment)
-    }
-
-    if words.is_empty() { continue }
-
-    first = words.remove(0)
-    keyword = Keyword.from_name(first) else {
-      known = Keyword.all.map(each => each.name).join(", ")
-      fail Mistake { line: number, message: "a line can't begin with '{first}', only with {known}" }
-    }
-
-    lines.push(Line { number, keyword, words })
+    if read_line(at + 1, text) is some(line) { lines.push(line) }
   }
 
   lines

@@ -137,3 +137,28 @@ test "a key that ends a row may be named by any sign, and is never misread" {
   expect renamed.keyboard.caps
     == expected.keyboard.caps.map(cap => Cap { ..cap, name: cap.name.replace("k9", name) })
 }
+
+// Whether the word became a key, or a part of a command's name.
+fn has_word(definition: Definition, word: Str) -> Bool {
+  definition.keyboard.find(word) is not none
+    or definition.commands.any(command => command.name.contains(word))
+}
+
+test "a word that's put anywhere on a line that names keys is read, or that line is refused" {
+  lines = World(each(0..6), 4).source().lines().map(line => "{line}")
+  sign = each(`!"#$%&'()*+,-./:;<=>?@[\]^_{|}~`.char_list() + ['`'])
+  added = "{sign}{each("", "x")}"
+  for at, line in lines {
+    words = line.words().map(word => "{word}")
+    if words[0] is not "row" | "slip" | "command" | "yes" | "no" { continue }
+    for position in 1..=words.size {
+      changed = (words[..position] + [added] + words[position..]).join(" ")
+      definition = parse((lines[..at] + [changed] + lines[at + 1..]).join("\n")) catch mistake {
+        expect mistake.line == at + 1
+        continue
+      }
+
+      expect has_word(definition, added)
+    }
+  }
+}
