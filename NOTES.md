@@ -16,9 +16,6 @@
 - **Does it matter what a command acts on?** Taken as no, since the file doesn't say. So a set can
   pass although a doubled "next" gets the wrong letter deleted. Marking "next" as `harmful` finds
   that slip.
-- **Should a comment need a line of its own?** It doesn't now, so a `#` that's meant as a key in the
-  middle of a line (`command Call: 1 # 2`) hides the rest with no warning, unless it also ends some
-  line. Requiring it would close that, but would refuse files like the example.
 - **Can a key be in two places?** Not now. For a tall enter or a second shift, give one place, and
   a `slip neighbor` line for each key that touches the other.
 
@@ -31,6 +28,7 @@
 5. A suggested key never clashes with another, and never makes an accident too easy, or easier if
    it's too easy already.
 6. A mistake in my file is pointed out, and never passes for an all-clear.
+7. A key that I wrote in my file is never silently left out of the check.
 
 ## Other rules
 - The person may mean any command in any mode, whether or not another leads there. If it has a
@@ -49,7 +47,7 @@
   and modes are matched exactly, including their case.
 - A file with no keyboard, no slips or no harmful command is refused. So is one with a control
   character other than a tab, or a line break other than LF or CR LF, even in a comment. So is one
-  with a bare `#` after a line's words, which was probably meant as a key.
+  with a bare `#` after a line's words, even where a comment is allowed.
 - Only the commands involved are changed: those that are meant, asked about or run in an accident.
   A weak confirmation gets a new yes, or if none will do, other keys to ask it or to say no.
 - A suggestion replaces one key or adds one at the end, and no line is changed twice in one report.

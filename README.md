@@ -32,6 +32,10 @@ exit code is 0 for an all-clear, 1 if an accident is too easy or a confirmation 
 Start from a copy of [examples/mail.keys](examples/mail.keys). Each line begins with a keyword, and
 indenting is optional. A word that begins with `#` starts a comment, so call that key `hash`.
 
+A `row`, `slip`, `command`, `yes` or `no` line can't carry a comment, since nothing could tell it
+from a key. If any word on one begins with `#`, the file is refused. Give the comment a line of its
+own.
+
 | First, the person | |
 |-|-|
 | `row 0.5 a s gap enter:2` | A row of keys, from the top, set in by half a key. `:2` is a width, and `gap` is an empty place. Keys that touch, even at a corner, are neighbors. |
@@ -56,8 +60,8 @@ grows quickly with `unnoticed` and `safe`: 100 commands take about a minute with
 
 ## How far to trust it
 
-The proofs begin with the definition as it was read, and stop before the report is worded. They
-cover any run that finishes.
+The proofs of the search begin with the definition as it was read, and stop before the report is
+worded. They cover any run that finishes.
 
 **Proved**
 - **No accident is missed or made to look harder than it is,** with any number of slips, and the
@@ -75,6 +79,8 @@ cover any run that finishes.
   asked again, which is listed as an accident. A command with a confirmation runs only when its own
   question is given a whole yes.
 - A file is refused if its keys clash, or if it has no harmful command.
+- A line that names keys is split into all of its words, or else refused, so none of it is dropped
+  as a comment. Turning those words into keys is only tested.
 
 **Checked on every run.** These checks are proved to be enough, and never to be skipped.
 - Each accident is replayed before it's reported. Its slips turn exactly the intended presses into
@@ -96,4 +102,5 @@ cover any run that finishes.
   advice on 160 random sets. On 400 more, when it offers nothing, they try every change to the
   commands involved. Changes are chosen one at a time, so may not be the fewest possible.
 - The rest of reading the file, including where each key lies. Tests put a wrong, missing or extra
-  word on each line of 20 random files, and name a key by each ASCII sign in 60 more.
+  word on each line of 20 random files, and name a key by each ASCII sign in 60 more. In 6, they
+  put each sign at each place on every line that names keys.

@@ -16,6 +16,8 @@ pub table Keyword | usage: Str {
   otherwise       | "otherwise ignore|cancel|restart"
 }
 
+fn Keyword.names_keys(self) -> Bool { self is :row | :slip | :command | :yes | :no }
+
 pub data Line { number: Int, keyword: Keyword, words: List<Text> }
 
 // `line` is none for something that the whole file lacks.
@@ -32,7 +34,7 @@ fn is_control(c: Char) -> Bool {
   c is '\u{2028}' | '\u{2029}' or (c != '\t' and unicode.category(c) == :control)
 }
 
-// A comment that says nothing, such as `#` or `#:2`, was most likely meant as the line's last key.
+// A comment that says nothing, such as `#` or `#:2`, was most likely meant as a key.
 fn is_hash_key(comment: [Text]) -> Bool {
   says_more = comment.get(1) is some(next) and not next.starts_with("#")
   comment[0].cut(':').0 == "#" and not says_more
@@ -55,6 +57,13 @@ fn read_line(number: Int, text: Str) -> Line? {
 
   var words = unicode.words(text).map(word => "{word}")
   if words.find_where(word => word.starts_with("#")) is some(comment) {
+    // Nothing could tell a comment from a key here.
+    if Keyword.from_name(words[0]) is some(keyword) and keyword.names_keys() {
+      message = "'#' can't be on a line that names keys: call that key 'hash', "
+        + "and give a comment a line of its own"
+      fail Mistake { line: number, message }
+    }
+
     if comment > 0 and is_hash_key(words[comment..]) {
       fail Mistake { line: number, message: "'#' starts a comment, so call that key 'hash'" }
     }

@@ -10,17 +10,32 @@ test "a misspelled keyword or a control character is a mistake" {
 
 test "a word processor's line break can't hide the next line in a comment" {
   line_break = each("\u{2028}", "\u{2029}", "\u{85}", "\u{b}")
-  expect split("command Erase: d # for junk{line_break}harmful") fails Mistake { line: some(1), .. }
+  expect split("then bin # for junk{line_break}harmful") fails Mistake { line: some(1), .. }
 }
 
-test "a # that ends a line's words is a mistake, but a comment that says something isn't" {
-  expect split("row 0 a {each("#", "#:2", "#  # the last row")}") fails Mistake {
-    line: some(1),
+test "a line that names keys can't carry a comment" {
+  line = each("row 0 a", "slip drop 1", "command Erase: a", "yes a", "no a", "no")
+  comment = each("#", "#:2", "#  # the last row", "# b", "#b", "## b")
+  expect split("#\n\t{line}{each(" ", "\t", "\u{a0}")}{comment}") fails Mistake {
+    line: some(2),
     ..,
   }
+}
 
-  expect split("#\n# #\nrow 0 a {each("# b", "#b", "## b")}")
-    == [Line { number: 3, keyword: :row, words: ["0", "a"] }]
+test "a # inside a word begins no comment" {
+  expect split("command Play C#: c#")[0].words == ["Play", "C#:", "c#"]
+}
+
+test "on any other line, a bare # is a mistake, but a comment that says something isn't" {
+  keyword = each("safe", "unnoticed", "mode", "stray", "harmful", "then", "otherwise")
+  expect split("{keyword} a {each("#", "#:2", "#  # the last one")}") fails Mistake {
+    line: some(1),
+    message: "'#' starts a comment, so call that key 'hash'",
+  }
+
+  lines = split("#\n# #\n{keyword} a {each("# b", "#b", "## b")}")
+  expect lines is [line] and line.number == 3 and line.keyword.name == keyword
+  expect lines[0].words == ["a"]
 }
 
 test "a setting may be left out, but not given twice" {
