@@ -79,6 +79,54 @@ test "--top shortens the list, but not the verdict" with scenarios {
   })
 }
 
+const no_keys_tried = "No keys were tried for the accidents, because --top 0 shows none.\n"
+
+test "--top 0 doesn't say that no change helps, when --top 1 finds one" with scenarios {
+  with_file(example.utf8_lossy().replace("yes d", "yes 0"), () => {
+    expect run_command("ann.keys --top 1").stdout
+      .ends_with("No accident is too easy (scoring less than 5).\n")
+    expect run_command("ann.keys --top 0").stdout.ends_with("SUGGESTED KEYS\n\n{no_keys_tried}")
+  })
+}
+
+test "--top 0 says that it tried no keys for the accidents" with scenarios {
+  source = "row 0 a s gap gap k\nslip neighbor 3\nmode inbox\ncommand Star: a\ncommand Delete: s\nharmful\n"
+  stdout = """
+    1 accident is too easy (scoring less than 4).
+
+    Command         Easiest accident  Confirmation
+    Delete (inbox)  score 3, 1 slip   none
+
+    SUGGESTED KEYS
+
+    {no_keys_tried}
+    """
+  with_file(source, () => {
+    expect run_command("ann.keys --top 0") == CommandResult { exit_code: 1, stdout }
+  })
+}
+
+test "--top 0 still says that no change mends a confirmation" with scenarios {
+  source = "row 0 a b\nslip double 2\nslip neighbor 2\nslip drop 2\nsafe 3\n"
+    + "mode inbox\ncommand Delete: a\nharmful\nyes a a\nno b\n"
+  stdout = """
+    2 accidents are too easy (scoring less than 3).
+    1 confirmation is no protection.
+
+    Command         Easiest accident  Confirmation
+    Delete (inbox)  score 2, 2 slips  NO PROTECTION: doubling gives 'a a'
+
+    SUGGESTED KEYS
+
+    No change of a single key in the commands involved helps with what's shown
+    without making something worse.
+    {no_keys_tried}
+    """
+  with_file(source, () => {
+    expect run_command("ann.keys --top 0") == CommandResult { exit_code: 1, stdout }
+  })
+}
+
 test "a safe set exits with 0" with scenarios {
   stdout = """
     No accident is too easy (scoring less than 2).
