@@ -71,10 +71,14 @@ fn allowed_changes(definition: Definition, id: CommandId) -> List<Definition> {
     )
 }
 
-test "when the advice has nothing to offer, no key of a command that's involved would help" {
+// The report speaks for each accident that it shows, or for the easiest if it only counts them,
+// unless it says that they weren't tried.
+test "when the advice has nothing to offer, no key of a command that it speaks for would help" {
   set_time_limit(120s)
   definition = parse(World(each(0..400), 2).source())
-  if not make_plan(definition, 1).suggestions.is_empty() { return }
+  top = each(0..=2)
+  plan = make_plan(definition, top)
+  if not plan.suggestions.is_empty() { return }
 
   for id: CommandId, command in definition.commands {
     weak_count = weak_answers(command).size
@@ -84,10 +88,17 @@ test "when the advice has nothing to offer, no key of a command that's involved 
     }
   }
 
-  (hazard, score) = too_easy(definition).map((ends, cost) => (ends, cost)).first() else return
-  shown = describe_accident(definition, find_accidents(definition)[0])
-  for id in definition.command_ids().filter(each => shown.contains(definition.title(each))) {
-    for changed in allowed_changes(definition, id) { expect too_easy(changed).get(hazard) == score }
+  if top == 0 and advice(definition, plan).contains("No keys were tried") { return }
+
+  accidents = find_accidents(definition)
+  risks = too_easy(definition).map((hazard, score) => (hazard, score))
+  for at, (hazard, score) in risks.first_items(max(top, 1)) {
+    shown = describe_accident(definition, accidents[at])
+    for id in definition.command_ids().filter(each => shown.contains(definition.title(each))) {
+      for changed in allowed_changes(definition, id) {
+        expect too_easy(changed).get(hazard) == score
+      }
+    }
   }
 }
 
