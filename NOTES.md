@@ -29,6 +29,7 @@
    it's too easy already.
 6. A mistake in my file is pointed out, and never passes for an all-clear.
 7. A key that I wrote in my file is never silently left out of the check.
+8. The report never says that no change helps with something that it didn't try to mend.
 
 ## Other rules
 - The person may mean any command in any mode, whether or not another leads there. If it has a

@@ -8,8 +8,8 @@ and suggests safer keys. It reads one file, and changes nothing.
     tmp/main examples/mail.keys
     tmp/main examples/mail.keys --top 3
 
-`--top` is how many accidents it shows and tries to mend (10 by default). Here are an accident and
-a suggestion from the first report:
+`--top` is how many accidents it shows and tries to mend (10 by default). With `--top 0` it only
+tries to mend the confirmations. Here are an accident and a suggestion from the first report:
 
     4. Delete letter (inbox): score 2, too easy
        Intended: Star letter (inbox)
@@ -99,8 +99,9 @@ worded. They cover any run that finishes.
 - That a sound confirmation isn't flagged. The model judges those of 1,000 random sets.
 - That suggestions are found, that they help, that an accident is compared with the same intent's
   before the change, and that the printed lines and counts are right. Tests follow the printed
-  advice on 160 random sets. On 400 more, when it offers nothing, they try every change to the
-  commands involved. Changes are chosen one at a time, so may not be the fewest possible.
+  advice on 160 random sets. On 400 more, when it says that no change helps, they try every change
+  to the commands involved, with `--top` from 0 to 2. Changes are chosen one at a time, so may not
+  be the fewest possible.
 - The rest of reading the file, including where each key lies. Tests put a wrong, missing or extra
   word on each line of 20 random files, and name a key by each ASCII sign in 60 more. In 6, they
   put each sign at each place on every line that names keys.

@@ -207,11 +207,23 @@ fn describe_suggestion(definition: Definition, suggestion: Suggestion) -> Text {
   "{definition.title(change.site.command)}: {instruction}\n{indented(details)}"
 }
 
-fn conclusion(plan: Plan) -> Text {
-  if plan.suggestions.is_empty() {
-    return "No change of a single key in the commands involved helps with what's shown\n"
+// It only says that no change helps if some were tried.
+fn why_nothing_is_suggested(plan: Plan) -> Text {
+  var text = ""
+  if plan.top > 0 or weak_count(plan.definition) > 0 {
+    text += "No change of a single key in the commands involved helps with what's shown\n"
       + "without making something worse.\n"
   }
+
+  if plan.top == 0 and plan.too_easy_count() > 0 {
+    text += "No keys were tried for the accidents, because --top 0 shows none.\n"
+  }
+
+  text
+}
+
+fn conclusion(plan: Plan) -> Text {
+  if plan.suggestions.is_empty() { return why_nothing_is_suggested(plan) }
 
   var text = "Make the changes in order, as each counts on those before it. Then:\n"
   text += verdict(plan.definition, plan.too_easy_count())

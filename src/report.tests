@@ -109,7 +109,16 @@ test "the advice says when it leaves accidents, and when it has nothing to offer
     "1 accident is too easy (scoring less than 9).\nCheck the changed file again to see what's left.\n"
   )
   expect conclusion(make_plan(definition, 0))
-    .starts_with("No change of a single key in the commands involved helps")
+    == "No keys were tried for the accidents, because --top 0 shows none.\n"
+}
+
+test "the advice says no more than that no change helps, if it tried all that it shows" {
+  weak_yes = "row 0 a b; slip drop 2; safe 1; mode m; command Erase: a; harmful; yes a a; no b"
+  accident = "row 0 a b; slip neighbor 1; mode m; command Erase: a; harmful; command Send: b a"
+  (source, top) = each((weak_yes, 0), (weak_yes, 1), (accident, 1))
+  expect conclusion(make_plan(define(source), top))
+    == "No change of a single key in the commands involved helps with what's shown\n"
+      + "without making something worse.\n"
 }
 
 test "a change that mends a yes from another line says which yes" {

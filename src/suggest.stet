@@ -67,6 +67,7 @@ pub spec fn after_following(original: Definition, suggestions: [Suggestion]) -> 
 pub type Plan {
   pub readonly original: ProofOnly<Definition>,
   pub readonly definition: Definition,
+  pub readonly top: Size,  // The most accidents that it tries to mend.
   pub readonly suggestions: List<Suggestion> = [],
   risks: Risks,
 }
@@ -286,7 +287,7 @@ fn risks_of(definition: Definition) -> Risks {
 pub fn make_plan(definition: Definition, top: Size) -> Plan {
   claim identical(result.original, definition)
 
-  var plan = Plan { original: proof_only(definition), definition, risks: risks_of(definition) }
+  var plan = Plan { original: proof_only(definition), definition, top, risks: risks_of(definition) }
   hazards = plan.risks.keys()
   for site in all_sites(definition) {
     if not is_weak_yes(plan.definition, site) or plan.improve(:weak_yes(site), [site]) { continue }
