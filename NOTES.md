@@ -1,23 +1,7 @@
 # Notes
 
 ## Open questions about the spec
-- **What does a confirmation that's no protection do to a score?** It adds nothing. Once the
-  person has slipped, a doubled press that goes toward a confirmation's yes is listed at a cost of
-  0, even if their file gives no doubled presses. The other reading, that it costs what any doubled
-  press does, would let that confirmation make an accident look harder.
-- **When can a doubled press answer a confirmation?** Taken as: when a spare press can be the last
-  of a yes (`y y`, `a y y`), or when spare presses turn a no into a yes (`d` asks, `yes d enter`,
-  `no enter`). An accident still has to account for the yes's other keys. A doubled press that only
-  says no doesn't count. Nor does one that abandons the question and asks it again (`d` asks,
-  `yes y`, `no d y`, `otherwise restart`), though that's listed as an accident.
-- **Is a neighboring press made in place of the intended one, or as well?** In place of it.
-  Pressing two keys with one finger isn't looked for, so a set can pass with its yes right beside
-  the key that asks. The alternative is a fourth kind of slip, with a cost of its own.
-- **Does it matter what a command acts on?** Taken as no, since the file doesn't say. So a set can
-  pass although a doubled "next" gets the wrong letter deleted. Marking "next" as `harmful` finds
-  that slip.
-- **Can a key be in two places?** Not now. For a tall enter or a second shift, give one place, and
-  a `slip neighbor` line for each key that touches the other.
+None.
 
 ## Rules that must always hold
 1. The slips listed for an accident turn exactly what I meant to press into presses that run a
@@ -32,6 +16,15 @@
 8. The report never says that no change helps with something that it didn't try to mend.
 
 ## Other rules
+- A confirmation that's no protection adds nothing to a score. Once the person has slipped, a
+  doubled press that goes toward a yes costs 0, even if their file gives no doubled presses.
+- A doubled press can answer a confirmation if a spare press can be the last of a yes (`y y`,
+  `a y y`), or if spare presses turn a no into a yes (`d` asks, `yes d enter`, `no enter`). An
+  accident still has to account for the yes's other keys. A doubled press that only says no doesn't
+  count.
+- A doubled press that abandons a question and asks it again (`d` asks, `yes y`, `no d y`,
+  `otherwise restart`) is listed as an accident, and the confirmation still counts as protection.
+- A neighboring press replaces the intended one. What a command acts on isn't followed.
 - The person may mean any command in any mode, whether or not another leads there. If it has a
   confirmation, they may mean to give any of its answers, including a no.
 - One accident is listed for each first intent and each harm: the one with the lowest score, then
@@ -51,6 +44,9 @@
   with a bare `#` after a line's words, even where a comment is allowed.
 - Only the commands involved are changed: those that are meant, asked about or run in an accident.
   A weak confirmation gets a new yes, or if none will do, other keys to ask it or to say no.
+- Keys are only tried for weak confirmations, and for the listed accidents that are too easy. If
+  `--top 0` suggests nothing, it says that no change helps only if a confirmation is no protection,
+  and then that no keys were tried for the accidents only if one is too easy.
 - A suggestion replaces one key or adds one at the end, and no line is changed twice in one report.
   Weak confirmations come first. A change that ends the accident is preferred, then one that adds no
   press, that avoids keys like esc, that mends the most, that moves a harmless command, that uses a

@@ -27,6 +27,12 @@ An accident's score is the sum of its slips' costs, so **a lower score is more d
 exit code is 0 for an all-clear, 1 if an accident is too easy or a confirmation is no protection,
 2 for a mistake in the file or the options, and 3 if the report couldn't be written.
 
+**An all-clear doesn't cover these two slips, which aren't looked for:**
+- **One finger hitting two keys.** A neighboring press is taken to replace the intended one, so a
+  set can pass with its yes right beside the key that asks.
+- **A doubled "next" that gets the wrong letter deleted.** What a command acts on isn't followed.
+  To have a doubled "next" reported, mark that command as `harmful`.
+
 ## The definition file
 
 Start from a copy of [examples/mail.keys](examples/mail.keys). Each line begins with a keyword, and
@@ -55,6 +61,16 @@ own.
 | `yes y`, `no n` | It asks for confirmation, and these keys answer. Give both, and repeat either line for each other answer that works. |
 | `otherwise ignore` | Like `stray`, for a wrong key at the confirmation. It's `ignore` by default. |
 
+A key has one place. For a tall enter, put it in one row and leave a `gap` in the other. Then give
+a `slip neighbor` line, in each direction, for each key that only touches the `gap`:
+
+    row 0     o p [ ] enter:1.5
+    row 0.25  l ; ' hash gap:1.25
+    row 0.75  , . / shift:1.75
+    slip neighbor 3
+    slip neighbor shift enter 3
+    slip neighbor enter shift 3
+
 On four cores, 500 commands take about 2 seconds, or about 45 with `unnoticed 2`. The time
 grows quickly with `unnoticed` and `safe`: 100 commands take about a minute with `unnoticed 10`.
 
@@ -68,9 +84,10 @@ worded. They cover any run that finishes.
   lowest scores come first. [src/ways.stet](src/ways.stet) says what counts as an accident. It
   follows [NOTES.md](NOTES.md), so it leaves out two keys hit at once, timeouts, and what a command
   acts on.
-- **An all-clear means that the set is safe.** Apart from `--help`, the exit code is only 0 if the
-  file was accepted, no accident scores less than `safe`, every confirmation counts as protection,
-  and the report was written.
+- **An all-clear means that the set is safe from the slips that are looked for,** which leave out
+  one finger hitting two keys, and a doubled "next" that gets the wrong letter deleted. Apart from
+  `--help`, the exit code is only 0 if the file was accepted, no accident scores less than `safe`,
+  every confirmation counts as protection, and the report was written.
 - **An accident's score is the sum of its slips' costs,** and a correct press costs nothing. Each
   slip costs what the most specific `slip` line gives, or 0 if it's a doubled press toward a yes
   after an earlier slip. Each step's effect is what the computer does with that press.

@@ -237,6 +237,17 @@ test "a comment may have its own line, or follow a line that names no keys" with
   with_file(source, () => { expect run_command("ann.keys") == CommandResult { stdout } })
 }
 
+test "a tall enter, described as in README.md, is a neighbor of the key below it" with scenarios {
+  rows = "row 0 o p [ ] enter:1.5\nrow 0.25 l ; ' hash gap:1.25\nrow 0.75 , . / shift:1.75\n"
+  pairs = "slip neighbor shift enter 3\nslip neighbor enter shift 3\n"
+  (meant, hit) = each(("shift", "enter"), ("enter", "shift"))
+  commands = "slip neighbor 3\nmode mail\ncommand Star: {meant}\ncommand Erase: {hit}\nharmful"
+  (slips, exit_code) = each((pairs, 1), ("", 0))
+  with_file(rows + slips + commands, () => {
+    expect run_command("ann.keys").exit_code == exit_code
+  })
+}
+
 test "a report that's lost exits with 3" with scenarios {
   with_file(hand + weak_confirmation, () => {
     process = start_command("ann.keys")
