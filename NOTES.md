@@ -7,13 +7,17 @@ None.
 1. The slips listed for an accident turn exactly what I meant to press into presses that run a
    harmful command more often than I meant to.
 2. The costs of an accident's slips add up to its score.
-3. A confirmation never counts as protection if a doubled press can answer it.
-4. No accident is missed or made to look harder than it is, and the easiest come first.
+3. A confirmation never counts as protection if a doubled press can answer it, or if one brush can
+   both ask it and give its whole yes.
+4. No accident, with brushes or without, is missed or made to look harder than it is, and the
+   easiest come first.
 5. A suggested key never clashes with another, and never makes an accident too easy, or easier if
    it's too easy already.
 6. A mistake in my file is pointed out, and never passes for an all-clear.
 7. A key that I wrote in my file is never silently left out of the check.
 8. The report never says that no change helps with something that it didn't try to mend.
+9. Following the advice never creates a yes that makes a confirmation no protection, by doubling or
+   by brushing.
 
 ## Other rules
 - A confirmation that's no protection adds nothing to a score. Once the person has slipped, a
@@ -24,7 +28,14 @@ None.
   count.
 - A doubled press that abandons a question and asks it again (`d` asks, `yes y`, `no d y`,
   `otherwise restart`) is listed as an accident, and the confirmation still counts as protection.
+- Brushing gives a yes if it's one key that the file lets be brushed together with the last key that
+  asks, whichever is aimed at, and at any cost. Any other brush into a yes is only an accident.
 - A neighboring press replaces the intended one. What a command acts on isn't followed.
+- A brush adds a key just before or after the intended one. It's one slip, and always costs what its
+  line gives. Each meant press has one at most, and a dropped, neighboring, brushed or spare press
+  has none.
+- Either key of a brush may be doubled, even the first before the second lands. A brush only counts
+  as an earlier slip from the brushed key's row on.
 - The person may mean any command in any mode, whether or not another leads there. If it has a
   confirmation, they may mean to give any of its answers, including a no.
 - One accident is listed for each first intent and each harm: the one with the lowest score, then
@@ -36,7 +47,7 @@ None.
 - A harmful command that was meant and only runs late is no accident.
 - Nothing times out: a half-typed command or a question waits for the next key.
 - A no leaves the person in the same mode.
-- A confirmation that a doubled press can answer fails the check, even on a harmless command.
+- A confirmation that's no protection fails the check, even on a harmless command.
 - Within a mode, or among a question's answers, no sequence may begin with another. Names of keys
   and modes are matched exactly, including their case.
 - A file with no keyboard, no slips or no harmful command is refused. So is one with a control
@@ -44,6 +55,8 @@ None.
   with a bare `#` after a line's words, even where a comment is allowed.
 - Only the commands involved are changed: those that are meant, asked about or run in an accident.
   A weak confirmation gets a new yes, or if none will do, other keys to ask it or to say no.
+- A change that turns a yes that doubling gives into one that brushing gives, or the other way
+  around, counts as creating such a yes, and isn't suggested.
 - Keys are only tried for weak confirmations, and for the listed accidents that are too easy. If
   `--top 0` suggests nothing, it says that no change helps only if a confirmation is no protection,
   and then that no keys were tried for the accidents only if one is too easy.
