@@ -22,6 +22,9 @@ pub type Accident {
   // The steps account for each press that was meant, in order.
   claim @steps.filter_map(step => step.move.meant()) == @intents.flat_map(intent => intent.keys)
 
+  // Each brush goes with a press that hit the key aimed at, and no press has two.
+  claim are_brushes_paired(@steps)
+
   // The harm is done more often than it was meant.
   claim @steps.count(step => step.effect == :ran(@harm)) > @intents.count(each => each.runs(@harm))
 
@@ -79,6 +82,19 @@ fn follow_each_other(intents: [Intent]) -> Bool {
   every at in 1..intents.size { intents[at].from == intents[at - 1].to }
 }
 
+// Only spare presses may come between the two keys of a brush.
+fn are_brushes_paired(steps: [Step]) -> Bool {
+  moves = steps.map(step => step.move).filter(move => move is not :double(_))
+  every at, move in moves {
+    match move {
+      :brush(key, _, :early) =>
+        moves.get(at + 1) == :exact(key) and moves.get(at + 2) is not some(:brush(_, _, :late))
+      :brush(key, _, :late) => moves.get(at - 1) == :exact(key)
+      else => true
+    }
+  }
+}
+
 // Returns none unless the moves are a way to type the intents that does the harm.
 pub fn Accident.replay(
   definition: Definition,
@@ -114,5 +130,9 @@ pub fn Accident.replay(
   is_exact = steps.filter_map(step => step.move.meant()) == intents.flat_map(intent => intent.keys)
   is_unwanted =
     steps.count(step => step.effect == :ran(harm)) > intents.count(each => each.runs(harm))
-  if is_exact and is_unwanted { Accident { intents, harm, steps, score } } else { none }
+  if is_exact and is_unwanted and are_brushes_paired(steps) {
+    Accident { intents, harm, steps, score }
+  } else {
+    none
+  }
 }

@@ -43,3 +43,27 @@ test "a false account is rejected" {
   expect replayed(refuse_to_erase, [:exact(d), :double(d)]) is none            // n is left out.
   expect replayed(refuse_to_erase, [:exact(d), :double(d), :drop(n)]) is none  // Nothing's dropped.
 }
+
+test "a brush is rejected unless it's the only one on a press that hit its key" {
+  definition = define("""
+    row 0 s d n; slip double 1; slip drop 1; slip neighbor 1; slip brush 1
+    mode m; command Star: s; command Erase: d; harmful
+    """)
+  (early, late) = (Move.brush(s, d, :early), Move.brush(s, d, :late))
+  accounts: List<(List<Move>, Bool)> = [
+    ([early, :double(d), :exact(s)], true),
+    ([:exact(s), :double(s), late], true),
+    ([early, :exact(s), late], false),
+    ([early, early, :exact(s)], false),
+    ([:exact(s), late, late], false),
+    ([:exact(s), early], false),
+    ([late, :exact(s)], false),
+    ([early, :drop(s)], false),
+    ([:neighbor(s, d), late], false),
+    ([:exact(s), :brush(n, d, :late)], false),
+  ]
+  for (moves, is_true) in accounts {
+    accident = Accident.replay(definition, [all_intents(definition)[star]], moves, CommandId(1))
+    expect (accident is not none) == is_true
+  }
+}

@@ -3,7 +3,7 @@ import unicode
 
 pub table Keyword | usage: Str {
   row             | "row INDENT KEY..."
-  slip            | "slip double|drop|neighbor [KEY] COST, or slip neighbor KEY KEY COST"
+  slip            | "slip double|drop|neighbor|brush [KEY] COST, or slip neighbor|brush KEY KEY COST"
   safe            | "safe SCORE"
   unnoticed       | "unnoticed COUNT"
   mode            | "mode NAME"

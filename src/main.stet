@@ -6,8 +6,8 @@ import ./report
 import ./search { find_accidents }
 import ./suggest { make_plan }
 
-// Finds how few doubled, dropped or neighboring presses turn a keyboard command into a harmful one.
-// Exits with 1 if an accident is too easy, or a confirmation is no protection.
+// Finds how few doubled, dropped, neighboring or brushed presses turn a keyboard command into a
+// harmful one. Exits with 1 if an accident is too easy, or a confirmation is no protection.
 data Options {
   file: cli.File,  // the definition file: keyboard, slips, modes, commands and confirmations
   top: Size = 10,  // show the N easiest accidents, and suggest keys for them

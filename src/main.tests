@@ -277,3 +277,174 @@ test "the example is mended by two changes" with scenarios {
     expect stdout.ends_with("No accident is too easy (scoring less than 5).\n")
   })
 }
+
+test "a brush's keys come in either order, at the most specific line's cost" with scenarios {
+  source = """
+    row 0 a s
+    slip brush 5
+    slip brush s 4
+    slip brush a 3
+    slip brush a s 2
+    safe 2
+    unnoticed 0
+    mode inbox
+    command Open: a
+    then reading
+    command Delete: s
+    harmful
+    mode reading
+    command Send: s
+    harmful
+    """
+  stdout = """
+    No accident is too easy (scoring less than 2).
+
+    Command         Easiest accident  Confirmation
+    Delete (inbox)  score 2, 1 slip   none
+    Send (reading)  score 2, 1 slip   none
+
+    EASIEST ACCIDENTS (3 of 3)
+
+    1. Delete (inbox): score 2
+       Intended: Open (inbox)
+       Meant  Pressed  Slip            Cost  The computer
+              s        brushed with a     2  runs Delete (inbox)
+       a      a                              runs Open (inbox)
+
+    2. Send (reading): score 2
+       Intended: Open (inbox)
+       Meant  Pressed  Slip            Cost  The computer
+       a      a                              runs Open (inbox)
+              s        brushed with a     2  runs Send (reading)
+
+    3. Send (reading): score 4
+       Intended: Delete (inbox)
+       Meant  Pressed  Slip            Cost  The computer
+              a        brushed with s     4  runs Open (inbox)
+       s      s                              runs Send (reading)
+
+    """
+  with_file(source, () => { expect run_command("ann.keys") == CommandResult { stdout } })
+}
+
+test "a brushed key may be doubled into a yes before the meant key lands" with scenarios {
+  source = """
+    row 0 s d gap n gap k
+    slip brush s 3
+    mode inbox
+    command Open: s
+    then reading
+    command Delete: d
+    harmful
+    yes d
+    no n
+    mode reading
+    command Close: n
+    then inbox
+    """
+  stdout = """
+    1 accident is too easy (scoring less than 4).
+    1 confirmation is no protection.
+
+    Command         Easiest accident  Confirmation
+    Delete (inbox)  score 3, 2 slips  NO PROTECTION: doubling gives 'd'
+
+    EASIEST ACCIDENTS (1 of 1)
+
+    1. Delete (inbox): score 3, too easy
+       Intended: Open (inbox)
+       Meant  Pressed  Slip            Cost  The computer
+              d        brushed with s     3  asks about Delete (inbox)
+              d        doubled            0  runs Delete (inbox)
+       s      s                              runs Open (inbox)
+       Doubling into a yes costs 0: a confirmation gets no credit for that press.
+
+    SUGGESTED KEYS
+
+    1. Delete (inbox): say yes with 'k' in place of 'd'
+       A doubled press can't give this answer.
+       Accidents that are too easy: 1 before, 0 after.
+       Change line 8 to: yes k
+
+    Make the changes in order, as each counts on those before it. Then:
+    No accident is too easy (scoring less than 4).
+
+    """
+  with_file(source, () => {
+    expect run_command("ann.keys") == CommandResult { exit_code: 1, stdout }
+  })
+}
+
+test "a brush from a no, or within a longer yes, is only an accident" with scenarios {
+  source = """
+    row 0 d gap y u gap e r gap k
+    slip brush u 3
+    slip brush e 3
+    safe 3
+    unnoticed 0
+    mode inbox
+    command Delete: d
+    harmful
+    yes y
+    no u
+    command Empty: e
+    harmful
+    yes r k
+    no u
+    """
+  stdout = """
+    No accident is too easy (scoring less than 3).
+
+    Command         Easiest accident  Confirmation
+    Delete (inbox)  score 3, 1 slip   needs a fresh press
+    Empty (inbox)   out of reach      needs a fresh press
+
+    EASIEST ACCIDENTS (1 of 1)
+
+    1. Delete (inbox): score 3
+       Intended: Saying no to Delete (inbox)
+       Meant  Pressed  Slip            Cost  The computer
+       d      d                              asks about Delete (inbox)
+              y        brushed with u     3  runs Delete (inbox)
+       u      u                              ignores it
+
+    """
+  with_file(source, () => { expect run_command("ann.keys") == CommandResult { stdout } })
+}
+
+test "a meant press has one brush at most, and a neighboring or spare press has none"
+    with scenarios {
+  source = """
+    row 0 a s d
+    slip neighbor 1
+    slip double s 1
+    slip brush 1
+    safe 9
+    unnoticed 0
+    mode inbox
+    command Star: a
+    command Delete: d
+    harmful
+    mode bin
+    stray ignore
+    command Restore: s
+    command Empty: a d
+    harmful
+    """
+  stdout = """
+    No accident is too easy (scoring less than 9).
+
+    Command         Easiest accident  Confirmation
+    Delete (inbox)  out of reach      none
+    Empty (bin)     out of reach      none
+
+    """
+  with_file(source, () => { expect run_command("ann.keys") == CommandResult { stdout } })
+}
+
+test "a key can't be brushed with itself" with scenarios {
+  stderr = "steady: ann.keys, line 2: a key isn't its own neighbor\n"
+  with_file("row 0 t y\nslip brush t t 3\nmode photos\ncommand Delete: t\nharmful\n", () => {
+    expect run_command("ann.keys") == CommandResult { exit_code: 2, stderr }
+  })
+}

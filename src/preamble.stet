@@ -58,7 +58,7 @@ fn read_rule(keyboard: Keyboard, line: Line) -> Rule {
   [first, .., last] = line.words else fail line.misused()
   kind = Kind.from_name(first) else fail line.misused()
   keys = read_keys(keyboard, line, line.words[1..line.words.size - 1])
-  if keys.size > (if kind == :neighbor { 2 } else { 1 }) { fail line.misused() }
+  if keys.size > (if kind is :neighbor | :brush { 2 } else { 1 }) { fail line.misused() }
   if keys is [from, to] and from == to { fail line.mistake("a key isn't its own neighbor") }
   if last.to_int() is some(number) and Cost.of(number) is some(cost) {
     return Rule { kind, keys, cost }

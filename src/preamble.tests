@@ -47,3 +47,10 @@ test "mistakes in the slips" {
   expect complaint("row 0 a b\nslip drop {cost}")
     == "a slip's cost is a whole number from 1 to 1000000, not '{cost}'"
 }
+
+test "a brush line is refused just as a neighbor line is" {
+  lines = each("X", "X 0", "X a", "X c 1", "X a a 1", "X a b a 1", "X a b 1\nslip X a b 2")
+  source = "row 0 a b\nslip {lines}"
+  message = complaint(source.replace("X", "brush"))
+  expect message != "none" and message == complaint(source.replace("X", "neighbor"))
+}

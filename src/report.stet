@@ -4,6 +4,7 @@ import ./accident { Accident, Step }
 import ./changes { Change, binding_at }
 import ./definition { Command, CommandId, Definition, have_no_clash }
 import ./intents { Intent, all_intents }
+import ./keyboard { Keyboard }
 import ./machine { Effect }
 import ./protection { is_protected, weak_answers }
 import ./slips { Move }
@@ -110,11 +111,14 @@ fn describe_effect(definition: Definition, effect: Effect) -> Text {
   }
 }
 
-table slip_name(move: Move) -> Str {
-  :exact(_)       => ""
-  :drop(_)        => "dropped"
-  :neighbor(_, _) => "neighbor"
-  :double(_)      => "doubled"
+fn slip_name(keyboard: Keyboard, move: Move) -> Text {
+  match move {
+    :exact(_) => ""
+    :drop(_) => "dropped"
+    :neighbor(_, _) => "neighbor"
+    :double(_) => "doubled"
+    :brush(aimed, _, _) => "brushed with {keyboard.name(aimed)}"
+  }
 }
 
 fn step_row(definition: Definition, step: Step) -> List<Text> {
@@ -122,7 +126,7 @@ fn step_row(definition: Definition, step: Step) -> List<Text> {
   [
     if step.move.meant() is some(key) { keyboard.name(key) } else { "" },
     if step.move.pressed() is some(key) { keyboard.name(key) } else { "" },
-    slip_name(step.move),
+    slip_name(keyboard, step.move),
     if step.move.is_slip() { "{step.cost}" } else { "" },
     if step.effect is some(effect) { describe_effect(definition, effect) } else { "sees nothing" },
   ]

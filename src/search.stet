@@ -11,7 +11,7 @@ import ./accident { Accident, price }
 import ./definition { CommandId, Definition, ModeId }
 import ./intents { Intent, all_intents, intent_at }
 import ./keyboard { KeyId }
-import ./slips { Move }
+import ./slips { Move, Profile, Timing, listed_cost }
 import ./transitions { Legend, StateId, Transitions, does_nothing }
 import ./ways { Event, Progress, Way, can_happen, none_is_missed }
 
@@ -56,7 +56,28 @@ type Place =
   | typing(IntentId, Size)  // With how many of its keys have been aimed at.
   | between(ModeId)
 
-type Spot { place: Place, state: StateId, last_hit: KeyId? = none, has_slipped: Bool = false }
+type Finger =
+  | lifted
+  | landing    // It has brushed a key, and has yet to hit the one that it's aimed at.
+  | on(KeyId)  // It has hit the key that it was aimed at, and may still brush another.
+
+// A finger lifts at once from a key that has no brushes, so such keys add no spots to the search.
+fn Finger.after(self, profile: Profile, move: Move) -> Finger {
+  match move {
+    :exact(key) if self != :landing and not profile.brushes(key).is_empty() => :on(key)
+    :brush(_, _, :early) => :landing
+    :double(_) => self
+    :exact(_) | :drop(_) | :neighbor(_, _) | :brush(_, _, :late) => :lifted
+  }
+}
+
+type Spot {
+  place: Place,
+  state: StateId,
+  last_hit: KeyId? = none,
+  finger: Finger = :lifted,
+  has_slipped: Bool = false,
+}
 
 type Edge = began(IntentId) | moved(Move) | finished
 
@@ -241,6 +262,7 @@ fn Search.try_move(edit self, edit frontier: Frontier, at: Size, move: Move, pla
     place,
     state,
     last_hit: if is_worth_doubling { move.pressed() } else { none },
+    finger: from.finger.after(@definition.profile, move),
     has_slipped,
   }
 
@@ -285,6 +307,14 @@ fn Search.try_move(edit self, edit frontier: Frontier, at: Size, move: Move, pla
   frontier.add(next, unwanted_harm)
 }
 
+// Tries each key that may be brushed when aiming at `key`.
+fn Search.try_brushes(edit self, edit frontier: Frontier, at: Size, key: KeyId, timing: Timing) {
+  place = frontier.visited[at].spot.place
+  for reach in @definition.profile.brushes(key) {
+    @try_move(edit frontier, at, :brush(key, reach.key, timing), place)
+  }
+}
+
 // Once the computer is back in step, a later slip is another intent's accident, and not this one's.
 fn Search.carry_on(edit self, edit frontier: Frontier, at: Size, mode: ModeId) {
   claim if frontier.visited[at].spot.place is :typing(id, done)
@@ -307,7 +337,7 @@ fn Search.carry_on(edit self, edit frontier: Frontier, at: Size, mode: ModeId) {
   if node.effort.intents > @definition.unnoticed { return }
   if node.spot.state == @transitions.at_rest(mode) { return }
 
-  spot = Spot { ..node.spot, place: :between(mode), last_hit: none }
+  spot = Spot { ..node.spot, place: :between(mode), last_hit: none, finger: :lifted }
   frontier.add(Node {
     ..node,
     spot,
@@ -325,6 +355,7 @@ fn Search.expand(edit self, edit frontier: Frontier, at: Size) {
 
   spot = frontier.visited[at].spot
   if spot.last_hit is some(key) { @try_move(edit frontier, at, :double(key), spot.place) }
+  if spot.finger is :on(key) { @try_brushes(edit frontier, at, key, :late) }
 
   spec before = frontier
   spec started = self
@@ -339,6 +370,8 @@ fn Search.expand(edit self, edit frontier: Frontier, at: Size) {
     }
     :typing(id, done) if done == @intents[id].keys.size =>
       @carry_on(edit frontier, at, @intents[id].to)
+    :typing(id, done) if spot.finger == :landing =>
+      @try_move(edit frontier, at, :exact(@intents[id].keys[done]), :typing(id, done + 1))
     :typing(id, done) => {
       attempts = @definition.profile.attempts(@intents[id].keys[done])
       for count, attempt in attempts {
@@ -351,6 +384,8 @@ fn Search.expand(edit self, edit frontier: Frontier, at: Size) {
 
         @try_move(edit frontier, at, attempt.move, :typing(id, done + 1))
       }
+
+      @try_brushes(edit frontier, at, @intents[id].keys[done], :early)
     }
   }
 }

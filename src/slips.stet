@@ -4,25 +4,29 @@ import ./keyboard { Keyboard, KeyId }
 pub const max_cost = 1_000_000
 
 pub type Cost = Int where 1 <= it <= max_cost
-pub type Kind = double | drop | neighbor
+pub type Kind = double | drop | neighbor | brush
+
+// In a brush, one finger hits two keys. The brushed one lands before or after the one that's meant.
+pub type Timing = early | late
 
 // One thing that a hand does. A list of these gives both what was meant and what was pressed.
 pub type Move =
   | exact(KeyId)
   | drop(KeyId)
-  | neighbor(KeyId, KeyId)  // The key that was meant, and the one that was hit.
-  | double(KeyId)           // A spare press of the key that was just hit.
+  | neighbor(KeyId, KeyId)       // The key that was meant, and the one that was hit.
+  | double(KeyId)                // A spare press of the key that was just hit.
+  | brush(KeyId, KeyId, Timing)  // The key aimed at, whose press is its own move, and the other.
 
 pub fn Move.meant(self) -> KeyId? {
   match self {
     :exact(key) | :drop(key) | :neighbor(key, _) => key
-    :double(_) => none
+    :double(_) | :brush(_, _, _) => none
   }
 }
 
 pub fn Move.pressed(self) -> KeyId? {
   match self {
-    :exact(key) | :double(key) | :neighbor(_, key) => key
+    :exact(key) | :double(key) | :neighbor(_, key) | :brush(_, key, _) => key
     :drop(_) => none
   }
 }
@@ -41,27 +45,58 @@ spec fn key_cost(rules: [Rule], kind: Kind, key: KeyId) -> Cost? {
   line_cost(rules, kind, [key]) else line_cost(rules, kind, [])
 }
 
+spec fn pair_cost(
+  keyboard: Keyboard,
+  rules: [Rule],
+  kind: Kind,
+  key: KeyId,
+  other: KeyId,
+) -> Cost? {
+  if Int(other) >= keyboard.caps.size { return none }
+  if line_cost(rules, kind, [key, other]) is some(cost) { return cost }
+  if keyboard.are_neighbors(key, other) { key_cost(rules, kind, key) } else { none }
+}
+
 // What a file's `slip` lines say that a move costs, or none if this person doesn't make it.
 pub spec fn listed_cost(keyboard: Keyboard, rules: [Rule], move: Move) -> Size? {
   match move {
     :exact(_) => 0
     :drop(key) => try key_cost(rules, :drop, key)
     :double(key) => try key_cost(rules, :double, key)
-    :neighbor(key, other) => {
-      if Int(other) >= keyboard.caps.size { return none }
-      if line_cost(rules, :neighbor, [key, other]) is some(cost) { return cost }
-      if keyboard.are_neighbors(key, other) { try key_cost(rules, :neighbor, key) } else { none }
-    }
+    :neighbor(key, other) => try pair_cost(keyboard, rules, :neighbor, key, other)
+    :brush(key, other, _) => try pair_cost(keyboard, rules, :brush, key, other)
   }
 }
 
 pub data Priced { move: Move, cost: Size }
 
-// `attempts` has each way that aiming at the key can turn out.
-type Tendency { attempts: List<Priced>, double: Cost? }
+// A key that may be hit when aiming at another.
+pub data Reach { key: KeyId, cost: Cost }
+
+spec fn are_reaches(
+  reaches: [Reach],
+  keyboard: Keyboard,
+  rules: [Rule],
+  kind: Kind,
+  key: KeyId,
+) -> Bool {
+  every reach in reaches {
+    pair_cost(keyboard, rules, kind, key, reach.key) == reach.cost
+  }
+    and every other: KeyId {
+      if pair_cost(keyboard, rules, kind, key, other) is not none {
+        any reach in reaches { reach.key == other }
+      }
+    }
+}
+
+// `attempts` has each way that aiming at the key can turn out, and `brushes` each key that may be
+// hit along with it.
+type Tendency { attempts: List<Priced>, double: Cost?, brushes: List<Reach> }
 
 spec fn Tendency.is_as_listed(self, keyboard: Keyboard, rules: [Rule], key: KeyId) -> Bool {
   @double == key_cost(rules, :double, key)
+    and are_reaches(@brushes, keyboard, rules, :brush, key)
     and every attempt in @attempts {
       attempt.move.meant() == key and listed_cost(keyboard, rules, attempt.move) == attempt.cost
     }
@@ -100,6 +135,23 @@ fn rule_for(rules: [Rule], kind: Kind, keys: [KeyId]) -> Rule? {
     .max_by(rule => rule.keys.size)
 }
 
+fn reaches_from(keyboard: Keyboard, rules: [Rule], kind: Kind, key: KeyId) -> List<Reach> {
+  claim are_reaches(result, keyboard, rules, kind, key)
+
+  neighbors = keyboard.neighbors(key)
+  var reaches = List<Reach>()
+  for other in keyboard.keys() {
+    rule = rule_for(rules, kind, [key, other]) else continue
+
+    // A helper who names both keys has seen it happen, so they needn't touch.
+    if neighbors.has(other) or rule.keys.size == 2 {
+      reaches.push(Reach { key: other, cost: rule.cost })
+    }
+  }
+
+  reaches
+}
+
 fn tendency_of(keyboard: Keyboard, rules: [Rule], key: KeyId) -> Tendency {
   claim result.is_as_listed(keyboard, rules, key)
 
@@ -108,28 +160,15 @@ fn tendency_of(keyboard: Keyboard, rules: [Rule], key: KeyId) -> Tendency {
     attempts.push(Priced { move: :drop(key), cost: rule.cost })
   }
 
-  neighbors = keyboard.neighbors(key)
-  for at, other in keyboard.keys() {
-    invariant every attempt in attempts {
-      attempt.move.meant() == key and listed_cost(keyboard, rules, attempt.move) == attempt.cost
-    }
-
-    invariant every move: Move {
-      is_to_come = move is :neighbor(_, hit) and Int(hit) >= at
-      if move.meant() == key and listed_cost(keyboard, rules, move) is not none and not is_to_come {
-        any attempt in attempts { attempt.move == move }
-      }
-    }
-
-    rule = rule_for(rules, :neighbor, [key, other]) else continue
-
-    // A helper who names both keys has seen it happen, so they needn't touch.
-    if neighbors.has(other) or rule.keys.size == 2 {
-      attempts.push(Priced { move: :neighbor(key, other), cost: rule.cost })
-    }
+  for reach in reaches_from(keyboard, rules, :neighbor, key) {
+    attempts.push(Priced { move: :neighbor(key, reach.key), cost: reach.cost })
   }
 
-  Tendency { attempts, double: rule_for(rules, :double, [key])?.cost }
+  Tendency {
+    attempts,
+    double: rule_for(rules, :double, [key])?.cost,
+    brushes: reaches_from(keyboard, rules, :brush, key),
+  }
 }
 
 pub fn Profile.new(keyboard: Keyboard, rules: [Rule]) -> Profile {
@@ -153,6 +192,17 @@ pub fn Profile.attempts(self, key: KeyId) -> [Priced] {
   @tendencies[key].attempts
 }
 
+pub fn Profile.brushes(self, key: KeyId) -> [Reach] {
+  claim every other: KeyId {
+    every timing: Timing {
+      (listed_cost(@keyboard, @rules, :brush(key, other, timing)) is not none)
+        == any reach in result { reach.key == other }
+    }
+  }
+
+  @tendencies[key].brushes
+}
+
 // Returns none for a slip that this person doesn't make.
 pub fn Profile.cost(self, move: Move) -> Size? {
   // Each slip costs what the file gives for it, and no other slip is made.
@@ -160,6 +210,7 @@ pub fn Profile.cost(self, move: Move) -> Size? {
 
   match move {
     :double(key) => try @tendencies[key].double
+    :brush(key, other, _) => (try @brushes(key).first_where(reach => reach.key == other)).cost
     :exact(key) | :drop(key) | :neighbor(key, _) =>
       @attempts(key).first_where(attempt => attempt.move == move)?.cost
   }

@@ -40,3 +40,16 @@ test "a slip reaches a key that doesn't touch only if a rule names both" {
   expect profile.cost(:neighbor(a, c)) == 7
   expect profile.cost(:neighbor(c, a)) is none and profile.cost(:neighbor(a, a)) is none
 }
+
+test "brushes are priced like neighbors, in either order, and neither kind implies the other" {
+  profile = profile_on_one_row([
+    Rule { kind: :brush, keys: [a, c], cost: 7 },
+    Rule { kind: :brush, keys: [], cost: 3 },
+    Rule { kind: :brush, keys: [b], cost: 2 },
+    Rule { kind: :neighbor, keys: [c, a], cost: 1 },
+  ])
+  timing = each(Timing.all)
+  expect profile.cost(:brush(a, b, timing)) == 3 and profile.cost(:brush(b, a, timing)) == 2
+  expect profile.cost(:brush(a, c, timing)) == 7 and profile.cost(:brush(c, a, timing)) is none
+  expect profile.cost(:brush(a, a, timing)) is none and profile.cost(:neighbor(a, b)) is none
+}

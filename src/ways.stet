@@ -22,6 +22,8 @@ pub spec data Progress {
   intents: Int = 1,
   state: State,
   last_hit: KeyId? = none,
+  unbrushed: KeyId? = none,    // The key last aimed at, if it was hit and has had no brush.
+  is_mid_brush: Bool = false,  // A key has been brushed, and the one aimed at is still to land.
   has_slipped: Bool = false,
   score: Int = 0,
   owed: Int,  // How often the harm was meant, less how often it has run.
@@ -32,18 +34,26 @@ spec fn times_meant(intent: Intent, harm: CommandId) -> Int {
 }
 
 spec fn Progress.after_move(self, definition: Definition, move: Move) -> Progress? {
-  is_possible = if move is :double(key) {
-    @last_hit == key
-  } else {
-    move.meant() == @intent.keys.get(@done)
+  is_possible = match move {
+    :exact(key) => @intent.keys.get(@done) == key
+    :drop(key) | :neighbor(key, _) | :brush(key, _, :early) =>
+      @intent.keys.get(@done) == key and not @is_mid_brush
+    :brush(key, _, :late) => @unbrushed == key
+    :double(key) => @last_hit == key
   }
 
   if @is_between or not is_possible { return none }
 
   moved = Progress {
     ..self,
-    done: if move is :double(_) { @done } else { @done + 1 },
+    done: if move.meant() is none { @done } else { @done + 1 },
     last_hit: move.pressed(),
+    unbrushed: match move {
+      :exact(key) if not @is_mid_brush => key
+      :double(_) => @unbrushed
+      else => none
+    },
+    is_mid_brush: move is :brush(_, _, :early) or (@is_mid_brush and move is :double(_)),
     has_slipped: @has_slipped or move is not :exact(_),
     score: @score + try cost_due(definition, @state, @has_slipped, move),
   }
@@ -66,7 +76,7 @@ pub spec fn Progress.after(self, definition: Definition, event: Event) -> Progre
     :overlook => {
       if @is_between or @done != @intent.keys.size { return none }
       if @intents > definition.unnoticed or @state == State { mode: @intent.to } { return none }
-      Progress { ..self, is_between: true, last_hit: none }
+      Progress { ..self, is_between: true, last_hit: none, unbrushed: none }
     }
     :begin(intent) => {
       if not @is_between or not intent.is_in(definition) or intent.from != @intent.to {
