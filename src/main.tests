@@ -64,7 +64,7 @@ test "an unsafe set gets a report, and exits with 1" with scenarios {
 test "the printed accidents, the verdict and the exit code agree with the model" with scenarios {
   set_time_limit(120s)
   seed = each(1000..1100)
-  world = World(seed, 2 + seed % 4)
+  world = World(seed, 2 + seed % 4, has_brushes: each(false, true))
   with_file(world.source(), () => {
     run = run_command("ann.keys --top 1000")
     expect run.exit_code == if check_report(world, run.stdout) { 0 } else { 1 }

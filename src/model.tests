@@ -120,16 +120,18 @@ pub fn slip_cost(world: World, kind: Str, key: Int) -> Int? {
   world.slips.get("{kind} k{key}") else world.slips.get(kind)
 }
 
-pub fn miss_cost(world: World, key: Int, other: Int) -> Int? {
-  if world.slips.get("neighbor k{key} k{other}") is some(cost) { return cost }
+// The cost of hitting `other` when aiming at `key`, as a neighbor or as a brush.
+pub fn miss_cost(world: World, kind: Str, key: Int, other: Int) -> Int? {
+  if world.slips.get("{kind} k{key} k{other}") is some(cost) { return cost }
   (row, marks) = footprint(world, key)
   (other_row, other_marks) = footprint(world, other)
   is_touching = other_row - 1 <= row <= other_row + 1 and marks.any(mark => other_marks.has(mark))
-  if other != key and is_touching { slip_cost(world, "neighbor", key) } else { none }
+  if other != key and is_touching { slip_cost(world, kind, key) } else { none }
 }
 
-// What one key's slips cost. `misses` has an entry for each key that might be hit in its place.
-data Costs { double: Int?, drop: Int?, misses: List<Int?> }
+// What one key's slips cost. `misses` has an entry for each key that might be hit in its place,
+// and `brushes` for each that might be hit with it.
+data Costs { double: Int?, drop: Int?, misses: List<Int?>, brushes: List<Int?> }
 
 // `meant` is given the presses that the person means, and `real` the ones that they make.
 data Trial {
@@ -139,6 +141,8 @@ data Trial {
   first_keys: List<Int> = [],
   finished: Int = 0,
   extra: Int = 0,  // How many more times the harm has run than was meant.
+  // A brush's key that's still to land, with its cost if it's the slip.
+  second: (Int, Int?)? = none,
 }
 
 data Bill { score: Int = 0, slips: Int = 0 }
@@ -173,6 +177,10 @@ fn Hunt.try_next_key(edit self, before: Trial, bill: Bill) {
     if @costs[key].drop is some(cost) { @after_key(trial, none, bill.plus(cost)) }
     for other in 0..@world.key_count {
       if @costs[key].misses[other] is some(cost) { @hit(trial, other, bill.plus(cost)) }
+      if @costs[key].brushes[other] is some(cost) {
+        @hit(Trial { ..trial, second: (other, cost) }, key, bill)
+        @hit(Trial { ..trial, second: (key, none) }, other, bill.plus(cost))
+      }
     }
   }
 }
@@ -188,7 +196,9 @@ fn Hunt.after_key(edit self, trial: Trial, last_hit: Int?, bill: Bill) {
   if @seen.get(situation) is some(earlier) and earlier <= bill { return }
   @seen[situation] = bill
 
-  if not trial.meant.is_idle() {
+  if trial.second is some((second, price)) {
+    @hit(Trial { ..trial, second: none }, second, price.map(cost => bill.plus(cost)) else bill)
+  } else if not trial.meant.is_idle() {
     @try_next_key(trial, bill)
   } else if trial.extra > 0 {
     effort = (bill.score, trial.finished + 1, bill.slips)
@@ -210,7 +220,8 @@ pub fn easiest_accidents(world: World) -> Efforts {
   costs = List.filled_by(world.key_count, key => Costs {
     double: slip_cost(world, "double", key),
     drop: slip_cost(world, "drop", key),
-    misses: List.filled_by(world.key_count, other => miss_cost(world, key, other)),
+    misses: List.filled_by(world.key_count, other => miss_cost(world, "neighbor", key, other)),
+    brushes: List.filled_by(world.key_count, other => miss_cost(world, "brush", key, other)),
   })
 
   var efforts = Efforts()
@@ -245,4 +256,10 @@ test "the search finds the same accidents as trying every slip, and ranks them t
   set_time_limit(120s)
   seed = each(0..600)
   compare_with_search(World(seed, 2 + seed % 4))
+}
+
+test "with brushes too, the search finds the same accidents as trying every slip" {
+  set_time_limit(120s)
+  seed = each(0..300)
+  compare_with_search(World(seed, 2 + seed % 4, has_brushes: true))
 }

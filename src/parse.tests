@@ -108,7 +108,8 @@ fn miswritten(line: Str) -> List<Text> {
 }
 
 test "a wrong, missing or extra word on any line is refused, with that line's number" {
-  lines = World(each(0..20), 4).source().lines().map(line => "{line}")
+  lines =
+    World(each(0..20), 4, has_brushes: each(false, true)).source().lines().map(line => "{line}")
   for at, line in lines {
     for wrong in miswritten(line) {
       expect line_blamed((lines[..at] + [wrong] + lines[at + 1..]).join("\n")) == at + 1
@@ -117,7 +118,8 @@ test "a wrong, missing or extra word on any line is refused, with that line's nu
 }
 
 test "no line can be given twice" {
-  lines = World(each(0..20), 4).source().lines().map(line => "{line}")
+  lines =
+    World(each(0..20), 4, has_brushes: each(false, true)).source().lines().map(line => "{line}")
   for at in 0..lines.size {
     expect line_blamed((lines[..=at] + lines[at..]).join("\n")) == at + 2
   }

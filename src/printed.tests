@@ -29,10 +29,13 @@ fn check_accident(world: World, paragraph: Str) -> (Int, Int) {
     aimed = key_in(cell(header, row, "Meant", "Pressed"))
     hit = key_in(cell(header, row, "Pressed", "Slip"))
     is_free = total > 0 and hit is some(key) and real.is_toward_yes(world, key)
-    slip: (Str, Int?) = match (aimed, hit) {
+    brushed_with = key_in(cell(header, row, "Slip", "Cost").trim_prefix("brushed with "))
+    slip: (Text, Int?) = match (aimed, hit) {
       (some(key), some(other)) if key == other => ("", 0)
-      (some(key), some(other)) => ("neighbor", miss_cost(world, key, other))
+      (some(key), some(other)) => ("neighbor", miss_cost(world, "neighbor", key, other))
       (some(key), none) => ("dropped", slip_cost(world, "drop", key))
+      (none, some(other)) if brushed_with is some(key) =>
+        ("brushed with k{key}", miss_cost(world, "brush", key, other))
       (none, some(key)) if key == last_hit =>
         ("doubled", if is_free { 0 } else { slip_cost(world, "double", key) })
       else => panic("each row is a move that a hand can make")

@@ -32,16 +32,16 @@ fn any_rows(edit rng: random.Rng, key_count: Int) -> List<Row> {
 }
 
 // A kind of slip may be left out, and a key or a pair may have a cost of its own, in any order.
-fn any_slips(edit rng: random.Rng, key_count: Int) -> Map<Text, Int> {
+fn any_slips(edit rng: random.Rng, key_count: Int, kinds: [Str]) -> Map<Text, Int> {
   var slips = List<Text>()
   while slips.is_empty() {
-    for kind in ["double", "drop", "neighbor"] {
+    for kind in kinds {
       if rng.below(4) == 0 { continue }
       if rng.below(3) != 0 { slips.push(kind) }
       for key in 0..key_count {
         if rng.below(3) == 0 { slips.push("{kind} k{key}") }
         other = rng.below(2 * key_count)
-        if kind == "neighbor" and other < key_count and other != key {
+        if kind is "neighbor" | "brush" and other < key_count and other != key {
           slips.push("{kind} k{key} k{other}")
         }
       }
@@ -77,7 +77,7 @@ fn any_question(edit rng: random.Rng, key_count: Int) -> Question? {
   Question { yes: answers[..yes_count], no: answers[yes_count..], otherwise: any_stray(edit rng) }
 }
 
-pub fn World.new(seed: Int, key_count: Int) -> World {
+pub fn World.new(seed: Int, key_count: Int, has_brushes: Bool = false) -> World {
   var rng = random.new(seed), shortcuts = List<Shortcut>()
   mode_count = [1, 2, 2, 3][rng.below(4)]
   for mode in 0..mode_count {
@@ -89,15 +89,23 @@ pub fn World.new(seed: Int, key_count: Int) -> World {
     }
   }
 
-  World {
+  var world = World {
     key_count,
     rows: any_rows(edit rng, key_count),
-    slips: any_slips(edit rng, key_count),
+    slips: any_slips(edit rng, key_count, ["double", "drop", "neighbor"]),
     safe: if rng.below(2) == 0 { 1 + rng.below(8) } else { none },
     unnoticed: rng.below(3),
     strays: List.filled_by(mode_count, _ => any_stray(edit rng)),
     shortcuts,
   }
+
+  if has_brushes {
+    // Other slips often get there first, so some sets have only brushes.
+    if rng.below(4) == 0 { world.slips = Map() }
+    for slip, cost in any_slips(edit rng, key_count, ["brush"]) { world.slips[slip] = cost }
+  }
+
+  world
 }
 
 pub fn spell(keys: [Int]) -> Text { keys.map(key => "k{key}").join(" ") }
