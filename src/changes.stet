@@ -1,7 +1,8 @@
 // The changes of keys that could be suggested, and what a definition is like after one.
 import ./definition { Binding, Command, CommandId, Confirmation, Definition, Slot, have_no_clash }
 import ./keyboard { KeyId }
-import ./protection { is_weak, weak_answers }
+import ./protection { Weakness, weak_answers, weakness_of }
+import ./slips { Profile }
 
 // Where a binding is.
 pub data Site { command: CommandId, slot: Slot }
@@ -39,8 +40,10 @@ pub fn all_sites(definition: Definition) -> List<Site> {
   definition.command_ids().flat_map(id => sites_of(definition, id))
 }
 
-pub fn is_weak_yes(definition: Definition, site: Site) -> Bool {
-  site.slot is :yes(_) and is_weak(definition.commands[site.command], binding_at(definition, site))
+// Returns none unless a weak yes is there.
+pub fn weakness_at(definition: Definition, site: Site) -> Weakness? {
+  if site.slot is not :yes(_) { return none }
+  weakness_of(definition.profile, definition.commands[site.command], binding_at(definition, site))
 }
 
 // One key is replaced, or one is added at the end, so that there's little to learn again.
@@ -103,18 +106,21 @@ spec fn rebound(command: Command, change: Change) -> Command? {
   }
 }
 
-// Each confirmation is still there, and has no weak yes that it didn't have before.
-pub spec fn are_no_weaker(after: [Command], before: [Command]) -> Bool {
+// Each confirmation is still there, and neither doubling nor brushing gives a yes that it didn't
+// before.
+pub spec fn are_no_weaker(profile: Profile, after: [Command], before: [Command]) -> Bool {
   after.size == before.size and every at, command in before {
     if command.confirmation is some(was) {
       after[at].confirmation is some(now) and every answer in now.yes {
-        if is_weak(after[at], answer) { was.yes.has(answer) and is_weak(command, answer) }
+        if weakness_of(profile, after[at], answer) is some(weakness) {
+          was.yes.has(answer) and weakness_of(profile, command, answer) == weakness
+        }
       }
     }
   }
 }
 
-// Returns none if the new keys would clash, or would let a doubled press give a yes.
+// Returns none if the new keys would clash, or would let a doubled press or a brush give a yes.
 pub fn apply(definition: Definition, change: Change) -> Definition? {
   // The one binding gets the new keys, and nothing else changes.
   claim if result is some(changed) {
@@ -128,7 +134,10 @@ pub fn apply(definition: Definition, change: Change) -> Definition? {
     identical(changed, Definition { ..definition, commands: changed.commands })
   }
 
-  claim if result is some(changed) { are_no_weaker(changed.commands, definition.commands) }
+  claim if result is some(changed) {
+    are_no_weaker(definition.profile, changed.commands, definition.commands)
+  }
+
   claim if result is some(changed) and have_no_clash(definition.commands) {
     have_no_clash(changed.commands)
   }
@@ -156,9 +165,10 @@ pub fn apply(definition: Definition, change: Change) -> Definition? {
   var changed = definition
   changed.commands[site.command].binding_in(site.slot) = binding
 
-  weak_before = weak_answers(definition.commands[site.command])
-  if not weak_answers(changed.commands[site.command]).all(answer => weak_before.has(answer)) {
-    return none
+  for weakness in Weakness.all {
+    before = weak_answers(definition.profile, definition.commands[site.command], weakness)
+    after = weak_answers(definition.profile, changed.commands[site.command], weakness)
+    if not after.all(answer => before.has(answer)) { return none }
   }
 
   changed

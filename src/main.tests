@@ -448,3 +448,128 @@ test "a key can't be brushed with itself" with scenarios {
     expect run_command("ann.keys") == CommandResult { exit_code: 2, stderr }
   })
 }
+
+test "a confirmation that one brush both asks and answers is no protection" with scenarios {
+  source = """
+    row 0 t y gap n gap k
+    slip brush 3
+    mode photos
+    command Delete: t
+    harmful
+    yes y
+    no n
+    """
+  stdout = """
+    1 accident is too easy (scoring less than 4).
+    1 confirmation is no protection.
+
+    Command          Easiest accident  Confirmation
+    Delete (photos)  score 3, 1 slip   NO PROTECTION: brushing gives 'y'
+
+    EASIEST ACCIDENTS (2 of 2)
+
+    1. Delete (photos): score 3, too easy
+       Intended: Saying no to Delete (photos)
+       Meant  Pressed  Slip            Cost  The computer
+       t      t                              asks about Delete (photos)
+              y        brushed with t     3  runs Delete (photos)
+       n      n                              ignores it
+
+    2. Delete (photos): score 6
+       Intended: Delete (photos)
+       Meant  Pressed  Slip            Cost  The computer
+       t      t                              asks about Delete (photos)
+              y        brushed with t     3  runs Delete (photos)
+              t        brushed with y     3  asks about Delete (photos)
+       y      y                              runs Delete (photos)
+
+    SUGGESTED KEYS
+
+    1. Delete (photos): say yes with 'k' in place of 'y'
+       One finger can't both ask and give this answer.
+       Accidents that are too easy: 1 before, 0 after.
+       Change line 6 to: yes k
+
+    Make the changes in order, as each counts on those before it. Then:
+    No accident is too easy (scoring less than 4).
+
+    """
+  with_file(source, () => {
+    expect run_command("ann.keys") == CommandResult { exit_code: 1, stdout }
+  })
+}
+
+test "yeses that doubling and brushing give are mended in the order of the file" with scenarios {
+  source = """
+    row 0 d f gap n gap j gap gap k
+    slip brush 3
+    safe 3
+    mode inbox
+    command Delete: d
+    harmful
+    yes f
+    yes d
+    no n
+    """
+  stdout = """
+    No accident is too easy (scoring less than 3).
+    1 confirmation is no protection.
+
+    Command         Easiest accident  Confirmation
+    Delete (inbox)  score 3, 1 slip   NO PROTECTION: doubling gives 'd'; brushing gives 'f'
+
+    SUGGESTED KEYS
+
+    1. Delete (inbox): say yes with 'k' in place of 'f'
+       One finger can't both ask and give this answer.
+       Accidents that are too easy: 0 before, 0 after.
+       Change line 7 to: yes k
+
+    2. Delete (inbox): say yes with 'j' in place of 'd'
+       A doubled press can't give this answer.
+       Accidents that are too easy: 0 before, 0 after.
+       Change line 8 to: yes j
+
+    Make the changes in order, as each counts on those before it. Then:
+    No accident is too easy (scoring less than 3).
+
+    """
+  with_file(source, () => {
+    expect run_command("ann.keys --top 0") == CommandResult { exit_code: 1, stdout }
+  })
+}
+
+test "a suggested yes can't be brushed with the key that asks, at any cost" with scenarios {
+  source = """
+    row 0 d gap n gap j gap gap k
+    slip double 2
+    slip brush k d 9
+    safe 3
+    mode inbox
+    command Delete: d
+    harmful
+    yes d
+    no n
+    """
+  stdout = """
+    2 accidents are too easy (scoring less than 3).
+    1 confirmation is no protection.
+
+    Command         Easiest accident  Confirmation
+    Delete (inbox)  score 2, 1 slip   NO PROTECTION: doubling gives 'd'
+
+    SUGGESTED KEYS
+
+    1. Delete (inbox): say yes with 'j' in place of 'd'
+       A doubled press can't give this answer.
+       Accidents that are too easy: 2 before, 0 after.
+       Change line 8 to: yes j
+
+    Make the changes in order, as each counts on those before it. Then:
+    No accident is too easy (scoring less than 3).
+
+    """
+  with_file(source, () => {
+    expect run_command("ann.keys --top 0") == CommandResult { exit_code: 1, stdout }
+  })
+}

@@ -94,7 +94,7 @@ fn Computer.can_stutter_into_yes(self, world: World, keys: [Int], spares_left: I
 }
 
 // Whether a spare press can be the last of a yes, or spare presses can turn a no into one.
-pub fn can_double_into_yes(world: World, id: Int) -> Bool {
+fn can_double_into_yes(world: World, id: Int) -> Bool {
   shortcut = world.shortcuts[id]
   question = shortcut.question else return false
   asked = Computer { mode: shortcut.mode, asking: id }
@@ -127,6 +127,29 @@ pub fn miss_cost(world: World, kind: Str, key: Int, other: Int) -> Int? {
   (other_row, other_marks) = footprint(world, other)
   is_touching = other_row - 1 <= row <= other_row + 1 and marks.any(mark => other_marks.has(mark))
   if other != key and is_touching { slip_cost(world, kind, key) } else { none }
+}
+
+// Whether the two keys of a brush, in some order, end the command and give the whole of a yes.
+fn can_brush_into_yes(world: World, id: Int) -> Bool {
+  shortcut = world.shortcuts[id]
+  var begun = Computer { mode: shortcut.mode }
+  for key in shortcut.keys[..shortcut.keys.size - 1] { _ = begun.press(world, key) }
+  for aimed in 0..world.key_count {
+    for brushed in 0..world.key_count {
+      if miss_cost(world, "brush", aimed, brushed) is none { continue }
+      for (first, second) in [(aimed, brushed), (brushed, aimed)] {
+        var computer = copy begun
+        _ = computer.press(world, first)
+        if computer.asking == id and computer.press(world, second) == id { return true }
+      }
+    }
+  }
+
+  false
+}
+
+pub fn is_no_protection(world: World, id: Int) -> Bool {
+  can_double_into_yes(world, id) or can_brush_into_yes(world, id)
 }
 
 // What one key's slips cost. `misses` has an entry for each key that might be hit in its place,

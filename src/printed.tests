@@ -1,5 +1,5 @@
 // The proofs stop before the report is worded, so this reads one back and checks it by the model.
-import ./model { Computer, can_double_into_yes, easiest_accidents, miss_cost, slip_cost }
+import ./model { Computer, easiest_accidents, is_no_protection, miss_cost, slip_cost }
 import ./worlds { World }
 
 fn between(text: Str, before: Str, after: Str) -> Int {
@@ -62,7 +62,7 @@ fn safe_score(world: World) -> Int {
 }
 
 fn weak_count(world: World) -> Int {
-  List.filled_by(world.shortcuts.size, id => can_double_into_yes(world, id)).count(weak => weak)
+  List.filled_by(world.shortcuts.size, id => is_no_protection(world, id)).count(weak => weak)
 }
 
 // Checks a report that shows every accident, and returns whether it should be an all-clear.

@@ -1,7 +1,11 @@
-// A confirmation never counts as protection if a doubled press can answer it.
+// A confirmation never counts as protection if a doubled press can answer it, or if one brush can
+// both ask it and answer it.
 import ./definition { Binding, Command, CommandId, Confirmation, Definition }
 import ./keyboard { KeyId }
 import ./machine { State, press }
+import ./slips { Profile, Timing, listed_cost }
+
+pub type Weakness = doubling | brushing
 
 // Whether the first `done` keys of `yes` can become all of it, when `last` has just been hit and
 // `rest` is still to be typed, if any of those keys may be doubled.
@@ -26,27 +30,36 @@ fn can_finish(
     and can_finish(question, yes, done, key, rest[1..])
 }
 
-// A yes is weak if its last key repeats the one before, which may be the key that asks, or if
-// doubled presses can turn a no into it.
-pub fn is_weak(command: Command, yes: Binding) -> Bool {
-  asking = command.binding.keys[command.binding.keys.size - 1]
+// Doubling gives a yes if its last key repeats the one before, which may be the key that asks, or
+// if doubled presses can turn a no into it.
+fn doubling_gives(command: Command, asking: KeyId, yes: Binding) -> Bool {
   before_last = yes.keys.get(yes.keys.size - 2) else asking
   yes.keys.last() == before_last
     or (command.confirmation is some(question)
       and question.no.any(no => can_finish(question, yes.keys, 0, asking, no.keys)))
 }
 
-pub fn weak_answers(command: Command) -> List<Binding> {
-  confirmation = command.confirmation else return []
-  confirmation.yes.filter(answer => is_weak(command, answer))
+// Which kind of slip gives this yes. It can't be both, since doubling only gives a one-key yes if
+// it's the key that asks, and no key is brushed with itself.
+pub fn weakness_of(profile: Profile, command: Command, yes: Binding) -> Weakness? {
+  asking = command.binding.keys[command.binding.keys.size - 1]
+  if doubling_gives(command, asking, yes) { return :doubling }
+  if yes.keys is [key] and profile.can_brush_together(asking, key) { return :brushing }
+  none
 }
 
-pub fn is_protected(command: Command) -> Bool {
+pub fn weak_answers(profile: Profile, command: Command, weakness: Weakness) -> List<Binding> {
+  confirmation = command.confirmation else return []
+  confirmation.yes.filter(answer => weakness_of(profile, command, answer) == weakness)
+}
+
+pub fn is_protected(profile: Profile, command: Command) -> Bool {
   claim result
     == (command.confirmation is some(confirmation)
-      and every answer in confirmation.yes { not is_weak(command, answer) })
+      and every answer in confirmation.yes { weakness_of(profile, command, answer) is none })
 
-  command.confirmation is not none and weak_answers(command).is_empty()
+  command.confirmation is not none
+    and Weakness.all.all(weakness => weak_answers(profile, command, weakness).is_empty())
 }
 
 // Whether the key would begin, continue or finish a yes to the question that's waiting.
@@ -79,7 +92,7 @@ pub fn spare_presses_confirm(
   require Int(id) < definition.commands.size
 
   // However often the key that asked is doubled, a protected command doesn't run.
-  claim if is_protected(definition.commands[id]) { not result }
+  claim if is_protected(definition.profile, definition.commands[id]) { not result }
 
   asking = press(definition, before, key)
   if asking.effect != :asked(id) { return false }
@@ -99,7 +112,7 @@ pub fn spare_presses_confirm(
 // Doubles a key at the command's question, and says whether it's the spare press that confirms.
 pub fn doubled_answer_confirms(definition: Definition, id: CommandId, key: KeyId) -> Bool {
   // Whichever key is doubled, that never happens to a protected command.
-  claim if is_protected(definition.commands[id]) { not result }
+  claim if is_protected(definition.profile, definition.commands[id]) { not result }
 
   asked = State { mode: definition.commands[id].mode, question: id }
   press(definition, press(definition, asked, key).next, key).effect == :ran(id)
@@ -129,13 +142,14 @@ pub fn doubled_no_confirms(
   require definition.commands[id].confirmation is some(confirmation) and confirmation.no.has(no)
 
   // However its keys and the key that asked are doubled, that never happens to a protected command.
-  claim if is_protected(definition.commands[id]) { not result }
+  claim if is_protected(definition.profile, definition.commands[id]) { not result }
 
   command = definition.commands[id]
   var state = State { mode: command.mode, question: id }
   var key = command.binding.keys[command.binding.keys.size - 1], rest = no.keys[..]
   for is_spare in are_spare {
-    invariant if is_protected(command) and command.confirmation is some(question) {
+    invariant if is_protected(definition.profile, command)
+        and command.confirmation is some(question) {
       every yes in question.yes { is_out_of_reach(question, yes.keys, state.typed, key, rest) }
     }
 
@@ -145,7 +159,7 @@ pub fn doubled_no_confirms(
     }
 
     response = press(definition, state, key)
-    proof if is_protected(command) and command.confirmation is some(question) {
+    proof if is_protected(definition.profile, command) and command.confirmation is some(question) {
       prove every yes in question.yes {
         is_out_of_reach(question, yes.keys, state.typed + [key], key, rest)
       }
@@ -169,10 +183,40 @@ pub proof fn no_spare_press_confirms(
   before: State,
   key: KeyId,
 ) {
-  require Int(id) < definition.commands.size, is_protected(definition.commands[id])
+  require Int(id) < definition.commands.size,
+    is_protected(definition.profile, definition.commands[id])
 
   claim if press(definition, before, key) returns first
       and press(definition, first.next, key) returns spare {
     spare.effect != :ran(id)
+  }
+}
+
+// Whatever has been typed, whichever key is aimed at and whichever lands first, one brush never
+// both asks about a command whose confirmation counts as protection, and runs it.
+pub proof fn no_brush_asks_and_confirms(
+  definition: Definition,
+  id: CommandId,
+  before: State,
+  aimed: KeyId,
+  brushed: KeyId,
+  timing: Timing,
+) {
+  require Int(id) < definition.commands.size,
+    is_protected(definition.profile, definition.commands[id])
+  require Int(aimed) < definition.profile.keyboard.caps.size
+  require listed_cost(
+    definition.profile.keyboard,
+    definition.profile.rules,
+    :brush(aimed, brushed, timing),
+  ) is not none
+
+  claim if press(definition, before, if timing == :early { brushed } else { aimed }) returns first
+      and press(
+        definition,
+        first.next,
+        if timing == :early { aimed } else { brushed },
+      ) returns second {
+    not (first.effect == :asked(id) and second.effect == :ran(id))
   }
 }

@@ -1,5 +1,5 @@
 import ./definition { ModeId }
-import ./model { can_double_into_yes }
+import ./model { is_no_protection }
 import ./parse { parse }
 import ./samples { define, keys_named }
 import ./worlds { World }
@@ -8,17 +8,21 @@ fn erasing(keys: Str, confirmation: Str) -> Definition {
   define("row 0 x d y n; slip drop 1; mode m; command Erase: {keys}; harmful; {confirmation}")
 }
 
+fn protects(definition: Definition) -> Bool {
+  is_protected(definition.profile, definition.commands[0])
+}
+
 test "a confirmation that a doubled press can answer is no protection" {
   answers = each("yes d", "yes d d d", "yes y y", "yes y; yes d", "yes x y y")
-  expect not is_protected(erasing("x d", "{answers}; no n").commands[0])
+  expect not protects(erasing("x d", "{answers}; no n"))
 }
 
 test "a confirmation that takes a fresh key is protection" {
   answers = each("yes y; no n", "yes x; no n", "yes d y; no n", "yes y; no d", "yes y y x; no n")
-  expect is_protected(erasing("x d", answers).commands[0])
+  expect protects(erasing("x d", answers))
 }
 
-test "no confirmation is no protection" { expect not is_protected(erasing("d", "").commands[0]) }
+test "no confirmation is no protection" { expect not protects(erasing("d", "")) }
 
 test "spare presses do run a command with a weak confirmation" {
   definition = erasing("d", "yes d d; no n")
@@ -40,11 +44,28 @@ test "a doubled key does turn a no into a yes that repeats the key that asks" {
   expect not doubled_no_confirms(definition, CommandId(0), no, [false, true])
 }
 
-test "a confirmation is protection just when the model can't double its way into a yes" {
+test "a confirmation is protection just when the model can't double or brush its way into a yes" {
   seed = each(0..1000)
-  world = World(seed, 2 + seed % 3)
-  for id, command in parse(world.source()).commands {
+  world = World(seed, 2 + seed % 3, has_brushes: each(false, true))
+  definition = parse(world.source())
+  for id, command in definition.commands {
     if command.confirmation is none { continue }
-    expect is_protected(command) == not can_double_into_yes(world, id)
+    expect is_protected(definition.profile, command) == not is_no_protection(world, id)
   }
+}
+
+test "only a one-key yes that's brushed with the last key that asks is no protection" {
+  (brush, yes, is_sound) = each(
+    ("d y 1000000", "y", false),
+    ("y d 1", "y", false),
+    ("x y 1", "y", true),
+    ("n y 1", "y", true),
+    ("d y 1", "y x", true),
+    ("d y 1", "d y", true),
+  )
+  definition = define("""
+    row 0 x gap d gap y gap n; slip brush {brush}
+    mode m; command Erase: x d; harmful; yes {yes}; no n
+    """)
+  expect protects(definition) == is_sound
 }

@@ -1,12 +1,12 @@
 // Words the findings for the helper.
 import unicode
 import ./accident { Accident, Step }
-import ./changes { Change, binding_at }
+import ./changes { Change, binding_at, weakness_at }
 import ./definition { Command, CommandId, Definition, have_no_clash }
 import ./intents { Intent, all_intents }
 import ./keyboard { Keyboard }
 import ./machine { Effect }
-import ./protection { is_protected, weak_answers }
+import ./protection { Weakness, is_protected, weak_answers }
 import ./slips { Move }
 import ./suggest { Plan, Suggestion }
 import ./ways { Way, none_is_missed }
@@ -17,7 +17,7 @@ fn too_easy_count(definition: Definition, accidents: [Accident]) -> Int {
 
 fn weak_count(definition: Definition) -> Int {
   definition.commands.count(
-    command => command.confirmation is not none and not is_protected(command)
+    command => command.confirmation is not none and not is_protected(definition.profile, command)
   )
 }
 
@@ -28,7 +28,7 @@ pub spec fn is_safe(definition: Definition) -> Bool {
     if way.score(definition) is some(score) { score >= definition.safe }
   }
     and every command in definition.commands {
-      command.confirmation is none or is_protected(command)
+      command.confirmation is none or is_protected(definition.profile, command)
     }
 }
 
@@ -41,7 +41,7 @@ pub fn is_all_clear(definition: Definition, accidents: [Accident]) -> Bool {
   claim result
     or any accident in accidents { accident.score < definition.safe }
     or any command in definition.commands {
-      command.confirmation is not none and not is_protected(command)
+      command.confirmation is not none and not is_protected(definition.profile, command)
     }
 
   too_easy_count(definition, accidents) == 0 and weak_count(definition) == 0
@@ -68,10 +68,16 @@ fn indented(text: Str) -> Text { text.lines().map(line => "   {line}\n").join(""
 
 fn describe_confirmation(definition: Definition, command: Command) -> Text {
   if command.confirmation is none { return "none" }
-  if is_protected(command) { return "needs a fresh press" }
+  if is_protected(definition.profile, command) { return "needs a fresh press" }
 
-  answers = weak_answers(command).map(answer => "'{definition.keyboard.spell(answer.keys)}'")
-  "NO PROTECTION: doubling gives {answers.join(" or ")}"
+  var reasons = List<Text>()
+  for weakness in Weakness.all {
+    answers = weak_answers(definition.profile, command, weakness)
+      .map(answer => "'{definition.keyboard.spell(answer.keys)}'")
+    if not answers.is_empty() { reasons.push("{weakness.name} gives {answers.join(" or ")}") }
+  }
+
+  "NO PROTECTION: {reasons.join("; ")}"
 }
 
 fn overview_row(definition: Definition, accidents: [Accident], id: CommandId) -> List<Text> {
@@ -177,12 +183,20 @@ fn new_line(definition: Definition, change: Change) -> Text {
   }
 }
 
+table ruled_out(weakness: Weakness) -> Str {
+  :doubling => "A doubled press can't give"
+  :brushing => "One finger can't both ask and give"
+}
+
 fn describe_reason(definition: Definition, suggestion: Suggestion) -> Text {
   match suggestion.reason {
-    :weak_yes(site) => if site == suggestion.change.site {
-      "A doubled press can't give this answer."
-    } else {
-      "A doubled press can't give the yes on line {binding_at(definition, site).line}."
+    :weak_yes(site) => {
+      weakness = weakness_at(definition, site) else panic("no change creates a weak yes")
+      if site == suggestion.change.site {
+        "{ruled_out(weakness)} this answer."
+      } else {
+        "{ruled_out(weakness)} the yes on line {binding_at(definition, site).line}."
+      }
     }
     :accident(hazard) => {
       intent = describe_intent(definition, all_intents(definition)[hazard.intent])

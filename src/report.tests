@@ -20,6 +20,10 @@ fn aims(definition: Definition) -> List<(CommandId, Bool)> {
   all_intents(definition).map(intent => (intent.command, intent.is_refusal))
 }
 
+fn weak_yes_count(definition: Definition, id: CommandId) -> Int {
+  sites_of(definition, id).count(site => weakness_at(definition, site) is not none)
+}
+
 // This edits the file as a helper would, going only by the printed advice, and checks it afresh.
 test "each suggestion leaves a valid file with no accident worse, and the count that it promised" {
   set_time_limit(120s)
@@ -41,7 +45,8 @@ test "each suggestion leaves a valid file with no accident worse, and the count 
     expect after.all((hazard, score) => risks.get(hazard) is some(before) and before <= score)
     expect (suggestion.too_easy_before, suggestion.too_easy_after) == (risks.size, after.size)
     for id, command in changed.commands {
-      expect is_protected(command) or not is_protected(definition.commands[id])
+      expect is_protected(changed.profile, command)
+        or not is_protected(definition.profile, definition.commands[id])
     }
 
     match suggestion.reason {
@@ -50,7 +55,7 @@ test "each suggestion leaves a valid file with no accident worse, and the count 
         expect after.get(key) != risks.get(key)
       }
       :weak_yes(Site { command: id, .. }) => {
-        expect weak_answers(changed.commands[id]).size < weak_answers(definition.commands[id]).size
+        expect weak_yes_count(changed, id) < weak_yes_count(definition, id)
       }
     }
 
@@ -80,11 +85,11 @@ test "when the advice has nothing to offer, no key of a command that it speaks f
   plan = make_plan(definition, top)
   if not plan.suggestions.is_empty() { return }
 
-  for id: CommandId, command in definition.commands {
-    weak_count = weak_answers(command).size
+  for id in definition.command_ids() {
+    weak_count = weak_yes_count(definition, id)
     if weak_count == 0 { continue }
     for changed in allowed_changes(definition, id) {
-      expect weak_answers(changed.commands[id]).size == weak_count
+      expect weak_yes_count(changed, id) == weak_count
     }
   }
 

@@ -203,6 +203,11 @@ pub fn Profile.brushes(self, key: KeyId) -> [Reach] {
   @tendencies[key].brushes
 }
 
+// Whether one finger can hit both keys, when it's aimed at either.
+pub fn Profile.can_brush_together(self, a: KeyId, b: KeyId) -> Bool {
+  @brushes(a).any(reach => reach.key == b) or @brushes(b).any(reach => reach.key == a)
+}
+
 // Returns none for a slip that this person doesn't make.
 pub fn Profile.cost(self, move: Move) -> Size? {
   // Each slip costs what the file gives for it, and no other slip is made.

@@ -4,7 +4,7 @@ import parallel
 import unicode
 import ./changes {
   Change, Site, all_sites, apply, are_no_weaker, binding_at, changes_at, is_destructive,
-  is_weak_yes, keys_to_avoid, sites_of,
+  keys_to_avoid, sites_of, weakness_at,
 }
 import ./definition { CommandId, Definition, have_no_clash }
 import ./intents { all_intents, intent_at }
@@ -51,8 +51,12 @@ spec fn account_for(risks: Risks, definition: Definition, hazard: Hazard) -> Boo
 
 // The definition after these changes are made in order, or none if one of them isn't allowed.
 pub spec fn after_following(original: Definition, suggestions: [Suggestion]) -> Definition? {
+  claim if result is some(changed) { identical(changed.profile, original.profile) }
   claim if result is some(changed) { is_no_riskier(changed, original) }
-  claim if result is some(changed) { are_no_weaker(changed.commands, original.commands) }
+  claim if result is some(changed) {
+    are_no_weaker(original.profile, changed.commands, original.commands)
+  }
+
   claim if result is some(changed) and have_no_clash(original.commands) {
     have_no_clash(changed.commands)
   }
@@ -84,9 +88,11 @@ pub proof fn following_is_safe(plan: Plan, count: Size) {
   claim after_following(plan.original, plan.suggestions[..count]) is some(changed)
     and have_no_clash(changed.commands)
     and is_no_riskier(changed, plan.original)
-    and are_no_weaker(changed.commands, plan.original.commands)
+    and are_no_weaker(changed.profile, changed.commands, plan.original.commands)
     and every at, command in plan.original.commands {
-      if is_protected(command) { is_protected(changed.commands[at]) }
+      if is_protected(plan.original.profile, command) {
+        is_protected(changed.profile, changed.commands[at])
+      }
     }
 }
 
@@ -184,7 +190,7 @@ fn Plan.assess(
   avoided: Set<KeyId>,
 ) -> Candidate? {
   changed = try apply(@definition, change)
-  if reason is :weak_yes(site) and is_weak_yes(changed, site) { return none }
+  if reason is :weak_yes(site) and weakness_at(changed, site) is not none { return none }
 
   // Most changes don't help, and a search from one intent is enough to see that.
   var is_partial = false
@@ -290,7 +296,9 @@ pub fn make_plan(definition: Definition, top: Size) -> Plan {
   var plan = Plan { original: proof_only(definition), definition, top, risks: risks_of(definition) }
   hazards = plan.risks.keys()
   for site in all_sites(definition) {
-    if not is_weak_yes(plan.definition, site) or plan.improve(:weak_yes(site), [site]) { continue }
+    if weakness_at(plan.definition, site) is none or plan.improve(:weak_yes(site), [site]) {
+      continue
+    }
 
     // No other yes will do, but this one may be sound with other keys to ask or to say no.
     _ = plan.improve(:weak_yes(site), sites_of(definition, site.command))
