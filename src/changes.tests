@@ -11,8 +11,7 @@ fn sample() -> Definition {
     """)
 }
 
-fn allowed(command: CommandId, slot: Slot) -> Text {
-  definition = sample()
+fn allowed(command: CommandId, slot: Slot, definition: Definition = sample()) -> Text {
   site = Site { command, slot }
   changes_at(definition, site)
     .filter_map(change => apply(definition, change))
@@ -42,4 +41,20 @@ fn avoided(command: CommandId, slot: Slot) -> Text {
 test "everyday keys keep away from destructive ones, and those from all others" {
   expect avoided(star, :keys) == "d y" and avoided(erase, :no(0)) == "d y"
   expect avoided(erase, :keys) == "s y n"
+}
+
+fn brushing(yes: Str) -> Definition {
+  define("""
+    row 0 s gap d f gap y u gap n; slip brush 1
+    mode m; command Star: s; command Erase: d; harmful; yes {yes}; no n
+    """)
+}
+
+test "neither a yes nor the key that asks can move to where one brush hits both" {
+  expect allowed(erase, :yes(0), brushing("y")) == "s, y s, y d, y f, u, y u, y n"
+  expect allowed(erase, :keys, brushing("y")) == "d s, d d, f, d f, n, d n"
+}
+
+test "a yes that doubling gives can't become one that brushing gives, or the other way around" {
+  expect allowed(erase, :keys, brushing(each("d", "f"))) == "d s, d d, y, d y, u, d u, n, d n"
 }

@@ -1,4 +1,4 @@
-import ./changes { Site, apply, changes_at, sites_of }
+import ./changes { Site, all_sites, apply, changes_at, sites_of }
 import ./parse { parse }
 import ./samples { define }
 import ./search { find_accidents }
@@ -27,7 +27,10 @@ fn weak_yes_count(definition: Definition, id: CommandId) -> Int {
 // This edits the file as a helper would, going only by the printed advice, and checks it afresh.
 test "each suggestion leaves a valid file with no accident worse, and the count that it promised" {
   set_time_limit(120s)
-  var lines = World(each(0..80), each(3, 6)).source().lines().map(line => "{line}")
+  var lines = World(each(0..80), each(3, 6), has_brushes: each(false, true))
+    .source()
+    .lines()
+    .map(line => "{line}")
   var definition = parse(lines.join("\n"))
   var risks = too_easy(definition)
   plan = make_plan(definition, 3)
@@ -47,6 +50,12 @@ test "each suggestion leaves a valid file with no accident worse, and the count 
     for id, command in changed.commands {
       expect is_protected(changed.profile, command)
         or not is_protected(definition.profile, definition.commands[id])
+    }
+
+    for site in all_sites(changed) {
+      if weakness_at(changed, site) is some(weakness) {
+        expect weakness_at(definition, site) == weakness
+      }
     }
 
     match suggestion.reason {
@@ -80,7 +89,8 @@ fn allowed_changes(definition: Definition, id: CommandId) -> List<Definition> {
 // unless it says that they weren't tried.
 test "when the advice has nothing to offer, no key of a command that it speaks for would help" {
   set_time_limit(120s)
-  definition = parse(World(each(0..400), 2).source())
+  seed = each(0..500)
+  definition = parse(World(seed, 2, has_brushes: seed >= 400).source())
   top = each(0..=2)
   plan = make_plan(definition, top)
   if not plan.suggestions.is_empty() { return }
@@ -130,4 +140,23 @@ test "a change that mends a yes from another line says which yes" {
   definition = define("row 0 d gap n; slip drop 1; mode m; command Erase: d; harmful; yes d; no n")
   expect advice(definition, make_plan(definition, 0))
     .contains("use 'n' in place of 'd'\n   A doubled press can't give the yes on line 6.\n")
+}
+
+test "a change that mends a brushed yes from another line says which yes" {
+  definition = define("""
+    row 0 a b c d; slip drop 3; slip brush 1
+    mode m; command Erase: c b; harmful; yes a; no c; command Quit: d; yes b; no c
+    """)
+  expect advice(definition, make_plan(definition, 0)).contains(
+    "use 'c c' in place of 'c b'\n   One finger can't both ask and give the yes on line 7.\n"
+  )
+}
+
+test "the table joins the answers that each kind of slip gives" {
+  definition = define("""
+    row 0 s d f gap n; slip brush 1
+    mode m; command Erase: d; harmful; yes f; yes d; yes s; yes n n; no n s
+    """)
+  expect describe_confirmation(definition, definition.commands[0])
+    == "NO PROTECTION: doubling gives 'd' or 'n n'; brushing gives 'f' or 's'"
 }
