@@ -7,6 +7,7 @@
 // `stet doc src/search.stet --code` prints this file without its claims and proofs.
 part proofs/search
 
+import parallel
 import ./accident { Accident, price }
 import ./definition { CommandId, Definition, ModeId }
 import ./intents { Intent, all_intents, intent_at }
@@ -120,6 +121,8 @@ type Frontier {
     every at in positions { at < @visited.size and @visited[at].spot == spot }
   }
 
+fn Frontier.leaves_out(self, score: Int) -> Bool { @below is some(limit) and score >= limit }
+
 fn Frontier.add(edit self, take node: Node, unwanted_harm: CommandId? = none) {
   claim @extends(old self) and @visited == old @visited
   claim if unwanted_harm is some(harm) { @settles(harm, node.effort.score) }
@@ -137,7 +140,7 @@ fn Frontier.add(edit self, take node: Node, unwanted_harm: CommandId? = none) {
     }
   }
 
-  if @below is some(limit) and node.effort.score >= limit { return }
+  if @leaves_out(node.effort.score) { return }
   if unwanted_harm is some(harm) {
     edit easiest = @easiest.get_or_insert(harm, node)
     if is_easier(node, easiest) { easiest = copy node }
@@ -248,9 +251,11 @@ fn Search.try_move(edit self, edit frontier: Frontier, at: Size, move: Move, pla
   }
 
   from = frontier.visited[at].spot
-  transition = move.pressed().map(key => @transitions.follow(from.state, key))
-  is_toward_yes = transition?.is_toward_yes else false
+  is_toward_yes = move is :double(key) and @transitions.follow(from.state, key).is_toward_yes
   cost = price(@definition.profile, move, from.has_slipped, is_toward_yes) else return
+  if frontier.leaves_out(frontier.visited[at].effort.score + cost) { return }
+
+  transition = move.pressed().map(key => @transitions.follow(from.state, key))
 
   // Forgetting a key whose spare press would do nothing lets the many harmless misses share a spot.
   // But as a first slip even that press matters, since it makes doubling into a yes free.
@@ -460,20 +465,50 @@ pub fn Search.routes_from(edit self, first: IntentId, below: Int?) -> List<Route
   frontier.easiest.map((harm, node) => @route_to(first, frontier.visited, harm, node))
 }
 
-// The routes from every intent, easiest first, and otherwise in the order of the file.
-pub fn Search.all_routes(edit self, below: Int?) -> List<Route> {
+// The intents of a batch share one core, and what's remembered of the computer's states.
+const batch_size = 16
+
+fn Search.routes_of_batch(self, batch: Int, below: Int?) -> List<Route> {
+  require 0 <= batch * batch_size < @intents.size
+
+  claim every route in result {
+    route.intents.first() is some(id) and id / batch_size == batch
+  }
+
   claim result.all_distinct(route => (route.intents.first(), route.harm))
   claim every route in result { route.is_real(@definition, @intents) }
-  claim @extends(old self)
-  claim every first in 0..@intents.size { @has_easiest(result, first, below) }
-  claim every at in 1..result.size { result[at - 1].effort.score <= result[at].effort.score }
+  claim every first in 0..@intents.size {
+    if first / batch_size == batch { @has_easiest(result, first, below) }
+  }
 
-  var routes = List<Route>()
-  for first in 0..@intents.size {
+  var search = copy self, routes = List<Route>()
+  for first in batch * batch_size..min((batch + 1) * batch_size, @intents.size) {
     invariant routes.all_distinct(route => (route.intents.first(), route.harm))
     invariant every route in routes { route.intents.first() is some(id) and id < first }
 
-    routes.append(@routes_from(first, below))
+    routes.append(search.routes_from(first, below))
+  }
+
+  routes
+}
+
+// The routes from every intent, easiest first, and otherwise in the order of the file.
+pub fn Search.all_routes(self, below: Int?) -> List<Route> {
+  claim result.all_distinct(route => (route.intents.first(), route.harm))
+  claim every route in result { route.is_real(@definition, @intents) }
+  claim every first in 0..@intents.size { @has_easiest(result, first, below) }
+  claim every at in 1..result.size { result[at - 1].effort.score <= result[at].effort.score }
+
+  batches =
+    parallel.filled_by(@intents.size.ceil_div(batch_size), batch => @routes_of_batch(batch, below))
+  var routes = List<Route>()
+  for batch, found in batches {
+    invariant routes.all_distinct(route => (route.intents.first(), route.harm))
+    invariant every route in routes {
+      route.intents.first() is some(id) and id / batch_size < batch
+    }
+
+    routes.extend(found)
   }
 
   routes.sort_by(route => (route.effort, route.intents[0], route.harm))
@@ -501,7 +536,7 @@ pub fn find_accidents(definition: Definition) -> List<Accident> {
   // The easiest come first.
   claim every at in 1..result.size { result[at - 1].score <= result[at].score }
 
-  var search = Search(definition)
+  search = Search(definition)
   routes = search.all_routes(none)
   routes.map(route => search.accident(route))
 }

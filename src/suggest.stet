@@ -282,7 +282,7 @@ fn risks_of(definition: Definition) -> Risks {
   claim are_real(result, definition)
   claim every hazard: Hazard { account_for(result, definition, hazard) }
 
-  var search = Search(definition)
+  search = Search(definition)
   routes = search.all_routes(definition.safe)
   risks = Map.of(routes, route => (hazard_of(route), route))
   prove every route in routes { risks.get(hazard_of(route)) == route }

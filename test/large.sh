@@ -1,5 +1,6 @@
 #!/bin/sh
-# Checks a set of 500 commands in 10 modes, which is far more than one person would learn.
+# Checks a set of 500 commands in 10 modes, which is far more than one person would learn,
+# without brushes and with them.
 set -eu
 
 {
@@ -23,8 +24,14 @@ set -eu
   done
 } > large.keys
 
-code=0
-"$PROGRAM" large.keys > out || code=$?
-test "$code" = 1
-grep -q '^EASIEST ACCIDENTS (10 of ' out
-grep -q 'Change line ' out
+{ echo 'slip brush 3'; cat large.keys; } > brushed.keys
+
+for set in large brushed; do
+  code=0
+  "$PROGRAM" $set.keys > $set.out || code=$?
+  test "$code" = 1
+  grep -q '^EASIEST ACCIDENTS (10 of ' $set.out
+  grep -q 'Change line ' $set.out
+done
+
+grep -q "One finger can't both ask and give" brushed.out
