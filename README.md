@@ -21,7 +21,7 @@ tries to mend the confirmations. Here are an accident and a suggestion from the 
     2. Reply (reading): use 'm' in place of 'enter'
        It's harder to slip from Reply (reading) into an unwanted Send reply (reply).
        Accidents that are too easy: 5 before, 0 after.
-       Change line 34 to: command Reply: m
+       Change line 35 to: command Reply: m
 
 An accident's score is the sum of its slips' costs, so **a lower score is more dangerous.** The
 exit code is 0 for an all-clear, 1 if an accident is too easy or a confirmation is no protection,

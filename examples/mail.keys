@@ -12,6 +12,7 @@ slip double 2
 slip double enter 1
 slip neighbor 3
 slip neighbor s d 2
+slip brush 3
 slip drop 4
 
 safe 5       # An accident that scores less than this is too easy.

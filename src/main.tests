@@ -272,8 +272,9 @@ test "the example is mended by two changes" with scenarios {
   with_file(example.utf8_lossy(), () => {
     stdout = run_command("ann.keys").stdout
     expect stdout.starts_with("9 accidents are too easy (scoring less than 5).\n")
+    expect stdout.contains("brushed with x")
     expect stdout.lines().filter(line => line.contains("Change line"))
-      == ["   Change line 29 to: yes 0", "   Change line 34 to: command Reply: m"]
+      == ["   Change line 30 to: yes 0", "   Change line 35 to: command Reply: m"]
     expect stdout.ends_with("No accident is too easy (scoring less than 5).\n")
   })
 }
