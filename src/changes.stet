@@ -1,7 +1,7 @@
 // The changes of keys that could be suggested, and what a definition is like after one.
 import ./definition { Binding, Command, CommandId, Confirmation, Definition, Slot, have_no_clash }
 import ./keyboard { KeyId }
-import ./protection { Weakness, weak_answers, weakness_of }
+import ./protection { Weakness, listed_weakness, weak_answers, weakness_of }
 import ./slips { Profile }
 
 // Where a binding is.
@@ -112,12 +112,28 @@ pub spec fn are_no_weaker(profile: Profile, after: [Command], before: [Command])
   after.size == before.size and every at, command in before {
     if command.confirmation is some(was) {
       after[at].confirmation is some(now) and every answer in now.yes {
-        if weakness_of(profile, after[at], answer) is some(weakness) {
-          was.yes.has(answer) and weakness_of(profile, command, answer) == weakness
+        if listed_weakness(profile, after[at], answer) is some(weakness) {
+          was.yes.has(answer) and listed_weakness(profile, command, answer) == weakness
         }
       }
     }
   }
+}
+
+// Turning a yes that doubling gives into one that brushing gives counts, and so does the reverse.
+fn is_weaker(profile: Profile, after: Command, before: Command) -> Bool {
+  claim if not result and after.confirmation is some(now) and before.confirmation is some(was) {
+    every answer in now.yes {
+      if listed_weakness(profile, after, answer) is some(weakness) {
+        was.yes.has(answer) and listed_weakness(profile, before, answer) == weakness
+      }
+    }
+  }
+
+  Weakness.all.any(weakness => {
+    weak_before = weak_answers(profile, before, weakness)
+    weak_answers(profile, after, weakness).any(answer => not weak_before.has(answer))
+  })
 }
 
 // Returns none if the new keys would clash, or would let a doubled press or a brush give a yes.
@@ -165,10 +181,12 @@ pub fn apply(definition: Definition, change: Change) -> Definition? {
   var changed = definition
   changed.commands[site.command].binding_in(site.slot) = binding
 
-  for weakness in Weakness.all {
-    before = weak_answers(definition.profile, definition.commands[site.command], weakness)
-    after = weak_answers(definition.profile, changed.commands[site.command], weakness)
-    if not after.all(answer => before.has(answer)) { return none }
+  if is_weaker(
+    definition.profile,
+    changed.commands[site.command],
+    definition.commands[site.command],
+  ) {
+    return none
   }
 
   changed

@@ -3,7 +3,7 @@
 import ./definition { Binding, Command, CommandId, Confirmation, Definition }
 import ./keyboard { KeyId }
 import ./machine { State, press }
-import ./slips { Profile, Timing, listed_cost }
+import ./slips { Profile }
 
 pub type Weakness = doubling | brushing
 
@@ -42,21 +42,43 @@ fn doubling_gives(command: Command, asking: KeyId, yes: Binding) -> Bool {
 // Which kind of slip gives this yes. It can't be both, since doubling only gives a one-key yes if
 // it's the key that asks, and no key is brushed with itself.
 pub fn weakness_of(profile: Profile, command: Command, yes: Binding) -> Weakness? {
+  claim result == listed_weakness(profile, command, yes)
+
   asking = command.binding.keys[command.binding.keys.size - 1]
   if doubling_gives(command, asking, yes) { return :doubling }
   if yes.keys is [key] and profile.can_brush_together(asking, key) { return :brushing }
   none
 }
 
+// The same rule for claims, by the file's `slip` lines.
+pub spec fn listed_weakness(profile: Profile, command: Command, yes: Binding) -> Weakness? {
+  asking = command.binding.keys[command.binding.keys.size - 1]
+  if doubling_gives(command, asking, yes) { return :doubling }
+
+  [key] = yes.keys else return none
+  if profile.lists_brush(asking, key) or profile.lists_brush(key, asking) { return :brushing }
+  none
+}
+
 pub fn weak_answers(profile: Profile, command: Command, weakness: Weakness) -> List<Binding> {
+  claim every answer: Binding {
+    result.has(answer)
+      == (command.confirmation is some(confirmation)
+        and confirmation.yes.has(answer)
+        and listed_weakness(profile, command, answer) == weakness)
+  }
+
   confirmation = command.confirmation else return []
   confirmation.yes.filter(answer => weakness_of(profile, command, answer) == weakness)
 }
 
+pub spec fn has_protection(profile: Profile, command: Command) -> Bool {
+  command.confirmation is some(confirmation)
+    and every answer in confirmation.yes { listed_weakness(profile, command, answer) is none }
+}
+
 pub fn is_protected(profile: Profile, command: Command) -> Bool {
-  claim result
-    == (command.confirmation is some(confirmation)
-      and every answer in confirmation.yes { weakness_of(profile, command, answer) is none })
+  claim result == has_protection(profile, command)
 
   command.confirmation is not none
     and Weakness.all.all(weakness => weak_answers(profile, command, weakness).is_empty())
@@ -92,7 +114,7 @@ pub fn spare_presses_confirm(
   require Int(id) < definition.commands.size
 
   // However often the key that asked is doubled, a protected command doesn't run.
-  claim if is_protected(definition.profile, definition.commands[id]) { not result }
+  claim if has_protection(definition.profile, definition.commands[id]) { not result }
 
   asking = press(definition, before, key)
   if asking.effect != :asked(id) { return false }
@@ -112,7 +134,7 @@ pub fn spare_presses_confirm(
 // Doubles a key at the command's question, and says whether it's the spare press that confirms.
 pub fn doubled_answer_confirms(definition: Definition, id: CommandId, key: KeyId) -> Bool {
   // Whichever key is doubled, that never happens to a protected command.
-  claim if is_protected(definition.profile, definition.commands[id]) { not result }
+  claim if has_protection(definition.profile, definition.commands[id]) { not result }
 
   asked = State { mode: definition.commands[id].mode, question: id }
   press(definition, press(definition, asked, key).next, key).effect == :ran(id)
@@ -142,13 +164,13 @@ pub fn doubled_no_confirms(
   require definition.commands[id].confirmation is some(confirmation) and confirmation.no.has(no)
 
   // However its keys and the key that asked are doubled, that never happens to a protected command.
-  claim if is_protected(definition.profile, definition.commands[id]) { not result }
+  claim if has_protection(definition.profile, definition.commands[id]) { not result }
 
   command = definition.commands[id]
   var state = State { mode: command.mode, question: id }
   var key = command.binding.keys[command.binding.keys.size - 1], rest = no.keys[..]
   for is_spare in are_spare {
-    invariant if is_protected(definition.profile, command)
+    invariant if has_protection(definition.profile, command)
         and command.confirmation is some(question) {
       every yes in question.yes { is_out_of_reach(question, yes.keys, state.typed, key, rest) }
     }
@@ -159,7 +181,8 @@ pub fn doubled_no_confirms(
     }
 
     response = press(definition, state, key)
-    proof if is_protected(definition.profile, command) and command.confirmation is some(question) {
+    proof if has_protection(definition.profile, command)
+        and command.confirmation is some(question) {
       prove every yes in question.yes {
         is_out_of_reach(question, yes.keys, state.typed + [key], key, rest)
       }
@@ -184,7 +207,7 @@ pub proof fn no_spare_press_confirms(
   key: KeyId,
 ) {
   require Int(id) < definition.commands.size,
-    is_protected(definition.profile, definition.commands[id])
+    has_protection(definition.profile, definition.commands[id])
 
   claim if press(definition, before, key) returns first
       and press(definition, first.next, key) returns spare {
@@ -192,31 +215,23 @@ pub proof fn no_spare_press_confirms(
   }
 }
 
-// Whatever has been typed, whichever key is aimed at and whichever lands first, one brush never
-// both asks about a command whose confirmation counts as protection, and runs it.
+// Whatever has been typed, and whichever of its two keys is aimed at, one brush never both asks
+// about a command whose confirmation counts as protection, and runs it.
 pub proof fn no_brush_asks_and_confirms(
   definition: Definition,
   id: CommandId,
   before: State,
-  aimed: KeyId,
-  brushed: KeyId,
-  timing: Timing,
+  first: KeyId,
+  second: KeyId,
 ) {
   require Int(id) < definition.commands.size,
-    is_protected(definition.profile, definition.commands[id])
-  require Int(aimed) < definition.profile.keyboard.caps.size
-  require listed_cost(
-    definition.profile.keyboard,
-    definition.profile.rules,
-    :brush(aimed, brushed, timing),
-  ) is not none
+    has_protection(definition.profile, definition.commands[id])
+  require definition.profile.lists_brush(first, second)
+    or definition.profile.lists_brush(second, first)
 
-  claim if press(definition, before, if timing == :early { brushed } else { aimed }) returns first
-      and press(
-        definition,
-        first.next,
-        if timing == :early { aimed } else { brushed },
-      ) returns second {
-    not (first.effect == :asked(id) and second.effect == :ran(id))
+  claim if press(definition, before, first) returns asking
+      and asking.effect == :asked(id)
+      and press(definition, asking.next, second) returns answer {
+    answer.effect != :ran(id)
   }
 }

@@ -6,7 +6,7 @@ import ./definition { Command, CommandId, Definition, have_no_clash }
 import ./intents { Intent, all_intents }
 import ./keyboard { Keyboard }
 import ./machine { Effect }
-import ./protection { Weakness, is_protected, weak_answers }
+import ./protection { Weakness, has_protection, is_protected, weak_answers }
 import ./slips { Move }
 import ./suggest { Plan, Suggestion }
 import ./ways { Way, none_is_missed }
@@ -28,7 +28,7 @@ pub spec fn is_safe(definition: Definition) -> Bool {
     if way.score(definition) is some(score) { score >= definition.safe }
   }
     and every command in definition.commands {
-      command.confirmation is none or is_protected(definition.profile, command)
+      command.confirmation is none or has_protection(definition.profile, command)
     }
 }
 

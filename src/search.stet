@@ -314,8 +314,25 @@ fn Search.try_move(edit self, edit frontier: Frontier, at: Size, move: Move, pla
 
 // Tries each key that may be brushed when aiming at `key`.
 fn Search.try_brushes(edit self, edit frontier: Frontier, at: Size, key: KeyId, timing: Timing) {
+  claim if frontier.visited[at].spot.allows_brush(@intents, key, timing) {
+    @keeps_real(old frontier, frontier)
+  }
+
+  claim @extends(old self) and frontier.only_adds_to(old frontier)
+  claim every other: KeyId { @has_tried(frontier, at, :make(:brush(key, other, timing))) }
+
   place = frontier.visited[at].spot.place
-  for reach in @definition.profile.brushes(key) {
+  brushes = @definition.profile.brushes(key)
+  for count, reach in brushes {
+    invariant @extends(old self) and frontier.only_adds_to(old frontier)
+    invariant if frontier.visited[at].spot.allows_brush(@intents, key, timing) {
+      @keeps_real(old frontier, frontier)
+    }
+
+    invariant every earlier in brushes[..count] {
+      @has_tried(frontier, at, :make(:brush(key, earlier.key, timing)))
+    }
+
     @try_move(edit frontier, at, :brush(key, reach.key, timing), place)
   }
 }
@@ -506,6 +523,10 @@ pub fn Search.all_routes(self, below: Int?) -> List<Route> {
     invariant routes.all_distinct(route => (route.intents.first(), route.harm))
     invariant every route in routes {
       route.intents.first() is some(id) and id / batch_size < batch
+    }
+
+    invariant every first in 0..@intents.size {
+      if first / batch_size < batch { @has_easiest(routes, first, below) }
     }
 
     routes.extend(found)

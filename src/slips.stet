@@ -192,12 +192,17 @@ pub fn Profile.attempts(self, key: KeyId) -> [Priced] {
   @tendencies[key].attempts
 }
 
+pub spec fn Profile.lists_brush(self, aimed: KeyId, other: KeyId) -> Bool {
+  pair_cost(@keyboard, @rules, :brush, aimed, other) is not none
+}
+
+pub spec fn Profile.has_brushes(self, key: KeyId) -> Bool {
+  any other: KeyId { @lists_brush(key, other) }
+}
+
 pub fn Profile.brushes(self, key: KeyId) -> [Reach] {
   claim every other: KeyId {
-    every timing: Timing {
-      (listed_cost(@keyboard, @rules, :brush(key, other, timing)) is not none)
-        == any reach in result { reach.key == other }
-    }
+    @lists_brush(key, other) == any reach in result { reach.key == other }
   }
 
   @tendencies[key].brushes

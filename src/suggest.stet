@@ -9,7 +9,7 @@ import ./changes {
 import ./definition { CommandId, Definition, have_no_clash }
 import ./intents { all_intents, intent_at }
 import ./keyboard { Keyboard, KeyId }
-import ./protection { is_protected }
+import ./protection { has_protection }
 import ./search { IntentId, Route, Search }
 import ./ways { can_happen }
 
@@ -90,8 +90,8 @@ pub proof fn following_is_safe(plan: Plan, count: Size) {
     and is_no_riskier(changed, plan.original)
     and are_no_weaker(changed.profile, changed.commands, plan.original.commands)
     and every at, command in plan.original.commands {
-      if is_protected(plan.original.profile, command) {
-        is_protected(changed.profile, changed.commands[at])
+      if has_protection(plan.original.profile, command) {
+        has_protection(changed.profile, changed.commands[at])
       }
     }
 }

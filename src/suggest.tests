@@ -1,3 +1,4 @@
+import ./protection { is_protected }
 import ./samples { define }
 
 // Each suggestion as "old > new".

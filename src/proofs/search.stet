@@ -28,6 +28,15 @@ spec fn Place.agrees_with(self, setting: Setting, progress: Progress) -> Bool {
   }
 }
 
+// A finger that's lifted may have hit its key, if there's nothing to brush from there.
+spec fn Finger.agrees_with(self, profile: Profile, progress: Progress) -> Bool {
+  (self == :landing) == progress.is_mid_brush and match self {
+    :on(key) => progress.unbrushed == key and not progress.is_between
+    :landing => progress.unbrushed is none and progress.done < progress.intent.keys.size
+    :lifted => if progress.unbrushed is some(key) { not profile.has_brushes(key) }
+  }
+}
+
 // Whether all that can follow from `progress` can follow from this node, for no more.
 spec fn Node.stands_for(self, setting: Setting, progress: Progress) -> Bool {
   is_forgotten = progress.has_slipped
@@ -37,6 +46,7 @@ spec fn Node.stands_for(self, setting: Setting, progress: Progress) -> Bool {
     and @spot.place.agrees_with(setting, progress)
     and setting.legend.state(@spot.state) == progress.state
     and @spot.has_slipped == progress.has_slipped
+    and @spot.finger.agrees_with(setting.definition.profile, progress)
     and (@spot.last_hit == progress.last_hit or is_forgotten)
     and @effort.score <= progress.score
     and @effort.intents <= progress.intents
@@ -107,6 +117,7 @@ spec fn Node.is_real(self, setting: Setting) -> Bool {
         and @spot.place.agrees_with(setting, progress)
         and setting.legend.state(@spot.state) == progress.state
         and @spot.has_slipped == progress.has_slipped
+        and @spot.finger.agrees_with(setting.definition.profile, progress)
         and (@spot.last_hit is none
           or (@spot.last_hit == progress.last_hit and not progress.is_between))
         and @effort.score == progress.score
@@ -134,9 +145,22 @@ spec fn Search.keeps_real(self, before: Frontier, after: Frontier) -> Bool {
   }
 }
 
+spec fn Spot.allows_brush(self, intents: [Intent], aimed: KeyId, timing: Timing) -> Bool {
+  if timing == :late { return @finger == :on(aimed) }
+  @finger != :landing
+    and @place is :typing(id, done)
+    and intents.get(id) is some(intent)
+    and intent.keys.get(done) == aimed
+}
+
 // Whether the move can be made from this spot, and leaves the person at `place`.
 spec fn Spot.allows(self, intents: [Intent], move: Move, place: Place) -> Bool {
   if move is :double(key) { return @last_hit == key and place == @place }
+  if move is :brush(key, _, timing) {
+    return @allows_brush(intents, key, timing) and place == @place
+  }
+
+  if @finger == :landing and move is not :exact(_) { return false }
   @place is :typing(id, done)
     and place is :typing(same, more)
     and same == id
