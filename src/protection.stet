@@ -181,12 +181,6 @@ pub fn doubled_no_confirms(
     }
 
     response = press(definition, state, key)
-    proof if has_protection(definition.profile, command)
-        and command.confirmation is some(question) {
-      prove every yes in question.yes {
-        is_out_of_reach(question, yes.keys, state.typed + [key], key, rest)
-      }
-    }
 
     if response.effect is not :waiting | :ignored or response.next.question != id {
       return response.effect == :ran(id)

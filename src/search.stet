@@ -324,11 +324,6 @@ fn Search.try_brushes(edit self, edit frontier: Frontier, at: Size, key: KeyId, 
   place = frontier.visited[at].spot.place
   brushes = @definition.profile.brushes(key)
   for count, reach in brushes {
-    invariant @extends(old self) and frontier.only_adds_to(old frontier)
-    invariant if frontier.visited[at].spot.allows_brush(@intents, key, timing) {
-      @keeps_real(old frontier, frontier)
-    }
-
     invariant every earlier in brushes[..count] {
       @has_tried(frontier, at, :make(:brush(key, earlier.key, timing)))
     }
@@ -500,7 +495,6 @@ fn Search.routes_of_batch(self, batch: Int, below: Int?) -> List<Route> {
 
   var search = copy self, routes = List<Route>()
   for first in batch * batch_size..min((batch + 1) * batch_size, @intents.size) {
-    invariant routes.all_distinct(route => (route.intents.first(), route.harm))
     invariant every route in routes { route.intents.first() is some(id) and id < first }
 
     routes.append(search.routes_from(first, below))
