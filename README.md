@@ -1,15 +1,18 @@
 # steady
 
-Checks the keyboard shortcuts of someone with a hand tremor. It finds how few doubled, dropped or
-neighboring presses turn a command that they meant into a harmful one, ranks the easiest accidents,
-and suggests safer keys. It reads one file, and changes nothing.
+Checks the keyboard shortcuts of someone with a hand tremor. It finds how few doubled, dropped,
+neighboring or brushed presses turn a command that they meant into a harmful one, ranks the easiest
+accidents, and suggests safer keys. It reads one file, and changes nothing.
 
     stet build
     tmp/main examples/mail.keys
     tmp/main examples/mail.keys --top 3
 
 `--top` is how many accidents it shows and tries to mend (10 by default). With `--top 0` it only
-tries to mend the confirmations. Here are an accident and a suggestion from the first report:
+tries to mend the confirmations. When it says that no change "helps with what's shown", that speaks
+only for the weak confirmations, and the listed accidents that are too easy.
+
+Here are an accident and a suggestion from the first report:
 
     4. Delete letter (inbox): score 2, too easy
        Intended: Star letter (inbox)
@@ -27,8 +30,8 @@ An accident's score is the sum of its slips' costs, so **a lower score is more d
 exit code is 0 for an all-clear, 1 if an accident is too easy or a confirmation is no protection,
 2 for a mistake in the file or the options, and 3 if the report couldn't be written.
 
-**An all-clear doesn't cover these two slips, which aren't looked for:**
-- **One finger hitting two keys.** A neighboring press is taken to replace the intended one, so a
+**An all-clear doesn't cover slips that aren't looked for:**
+- **One finger hitting two keys, unless the file gives that a cost.** With no `slip brush` line, a
   set can pass with its yes right beside the key that asks.
 - **A doubled "next" that gets the wrong letter deleted.** What a command acts on isn't followed.
   To have a doubled "next" reported, mark that command as `harmful`.
@@ -45,9 +48,10 @@ own.
 | First, the person | |
 |-|-|
 | `row 0.5 a s gap enter:2` | A row of keys, from the top, set in by half a key. `:2` is a width, and `gap` is an empty place. Keys that touch, even at a corner, are neighbors. |
-| `slip double 2` | The cost of a `double`, `drop` or `neighbor` slip, from 1 to 1000000. Give common slips low costs, and leave out those that never happen. |
+| `slip double 2` | The cost of a `double`, `drop`, `neighbor` or `brush` slip, from 1 to 1000000. Give common slips low costs, and leave out those that never happen. |
 | `slip double enter 1` | A different cost for one key. |
 | `slip neighbor s d 2` | The cost of hitting `d` in place of `s`. These two needn't touch. |
+| `slip brush t y 1` | The cost of also hitting `y` when aiming at `t`. These needn't touch either. |
 | `safe 5` | An accident that scores less is too easy. By default it's one more than the highest cost, so that no single slip may do harm. |
 | `unnoticed 1` | How many more commands they may type before they notice a slip. It's 1 by default. |
 
@@ -61,8 +65,12 @@ own.
 | `yes y`, `no n` | It asks for confirmation, and these keys answer. Give both, and repeat either line for each other answer that works. |
 | `otherwise ignore` | Like `stray`, for a wrong key at the confirmation. It's `ignore` by default. |
 
+**The first word after `row` is always its indent,** so `row 1 2 3` has no key `1`. For those three
+keys, write `row 0 1 2 3`.
+
 A key has one place. For a tall enter, put it in one row and leave a `gap` in the other. Then give
-a `slip neighbor` line, in each direction, for each key that only touches the `gap`:
+a `slip neighbor` line, in each direction, for each key that only touches the `gap`, and the same
+for `slip brush` if the file has brushes:
 
     row 0     o p [ ] enter:1.5
     row 0.25  l ; ' hash gap:1.25
@@ -71,8 +79,38 @@ a `slip neighbor` line, in each direction, for each key that only touches the `g
     slip neighbor shift enter 3
     slip neighbor enter shift 3
 
-On four cores, 500 commands take about 2 seconds, or about 45 with `unnoticed 2`. The time
-grows quickly with `unnoticed` and `safe`: 100 commands take about a minute with `unnoticed 10`.
+## Brushes
+
+A finger that lands on a key's edge may press its neighbor too. That's a *brush*, and **it's only
+looked for if the file gives it a cost.** `slip brush 3` gives one for every key, `slip brush t 2`
+when aiming at `t`, and `slip brush t y 1` for one pair, in that direction. The most specific line
+wins. A `slip neighbor` line doesn't imply a brush, nor the other way around.
+
+The computer gets both keys, in either order, and either may be doubled. Each meant press has one
+brush at most, and a dropped, neighboring, brushed or spare press has none. The brushed key has its
+own row:
+
+    Meant  Pressed  Slip            Cost  The computer
+    t      t                              asks about Delete (photos)
+           y        brushed with t     3  runs Delete (photos)
+    n      n                              ignores it
+
+A confirmation is no protection if it has a one-key yes that can be brushed together with the last
+key that asks, whichever is aimed at, and at any cost. The report then says
+`NO PROTECTION: brushing gives 'y'`, and looks for another key. Any other brush into a yes, from a
+no or within a longer yes, is only an accident.
+
+## How long it takes
+
+| 500 commands, on four cores | Without brushes | With `slip brush 3` |
+|-|-|-|
+| In 10 modes, as in [test/large.sh](test/large.sh) | about 1 second | about 3 seconds |
+| The same, with `safe 8` in place of 5 | 3 seconds | 20 seconds |
+| The same, with `unnoticed 2` | 30 seconds | 75 seconds |
+| All in one mode, of two keys each | 25 seconds | 75 seconds |
+
+The time grows quickly with `unnoticed`, and with how many slips fit under `safe`. With
+`slip brush 1`, the first set takes 30 seconds.
 
 ## How far to trust it
 
@@ -82,10 +120,10 @@ worded. They cover any run that finishes.
 **Proved**
 - **No accident is missed or made to look harder than it is,** with any number of slips, and the
   lowest scores come first. [src/ways.stet](src/ways.stet) says what counts as an accident. It
-  follows [NOTES.md](NOTES.md), so it leaves out two keys hit at once, timeouts, and what a command
+  follows [NOTES.md](NOTES.md), so it includes brushes, and leaves out timeouts and what a command
   acts on.
 - **An all-clear means that the set is safe from the slips that are looked for,** which leave out
-  one finger hitting two keys, and a doubled "next" that gets the wrong letter deleted. Apart from
+  brushes that have no cost, and a doubled "next" that gets the wrong letter deleted. Apart from
   `--help`, the exit code is only 0 if the file was accepted, no accident scores less than `safe`,
   every confirmation counts as protection, and the report was written.
 - **An accident's score is the sum of its slips' costs,** and a correct press costs nothing. Each
@@ -95,6 +133,8 @@ worded. They cover any run that finishes.
   before. Nor can spare presses turn a no into a yes, unless one abandons the question and it's
   asked again, which is listed as an accident. A command with a confirmation runs only when its own
   question is given a whole yes.
+- **One brush never both asks about and runs a command whose confirmation counts as protection,**
+  whatever was typed before, and whichever key is aimed at or lands first.
 - A file is refused if its keys clash, or if it has no harmful command.
 - A line that names keys is split into all of its words, or else refused, so none of it is dropped
   as a comment. Turning those words into keys is only tested.
@@ -102,23 +142,26 @@ worded. They cover any run that finishes.
 **Checked on every run.** These checks are proved to be enough, and never to be skipped.
 - Each accident is replayed before it's reported. Its slips turn exactly the intended presses into
   ones that run a harmful command more often than was meant, each spare press repeats the key just
-  hit, and the score is the one that the search found. Otherwise the program stops.
-- Each change is tried before it's suggested. It's dropped if it clashes, lets doubling give a yes
-  that it couldn't before, makes an accident too easy, or makes a too-easy one easier. So it's
-  safe to stop after any of the suggestions, if they're followed in order.
+  hit, each brush goes with a press of the key aimed at that has no other, and the score is the one
+  that the search found. Otherwise the program stops.
+- Each change is tried before it's suggested. It's dropped if it clashes, creates a yes that makes a
+  confirmation no protection by doubling or by brushing, makes an accident too easy, or makes a
+  too-easy one easier. So it's safe to stop after any of the suggestions, if they're followed in
+  order.
 
 **Only tested**
 - That the search finishes, that its accidents pass the replay, and how ties are ranked. A separate
   model tries every placing of every slip on 600 small random sets, which have several rows, costs
-  for single keys and pairs, missing kinds of slip and several answers.
-- The report's wording. On 100 more sets, the printed slips, scores, verdict and exit code are read
-  back and checked by that model.
-- That a sound confirmation isn't flagged. The model judges those of 1,000 random sets.
+  for single keys and pairs, missing kinds of slip and several answers, and on 300 with brushes.
+- The report's wording. On 200 more sets, half with brushes, the printed slips, scores, verdict and
+  exit code are read back and checked by that model.
+- That a sound confirmation isn't flagged. The model judges those of 2,000 random sets, half with
+  brushes.
 - That suggestions are found, that they help, that an accident is compared with the same intent's
   before the change, and that the printed lines and counts are right. Tests follow the printed
-  advice on 160 random sets. On 400 more, when it says that no change helps, they try every change
-  to the commands involved, with `--top` from 0 to 2. Changes are chosen one at a time, so may not
-  be the fewest possible.
+  advice on 320 random sets, half with brushes. On 500 more, 100 with brushes, when it says that no
+  change helps, they try every change to the commands involved, with `--top` from 0 to 2. Changes
+  are chosen one at a time, so may not be the fewest possible.
 - The rest of reading the file, including where each key lies. Tests put a wrong, missing or extra
-  word on each line of 20 random files, and name a key by each ASCII sign in 60 more. In 6, they
+  word on each line of 40 random files, and name a key by each ASCII sign in 60 more. In 6, they
   put each sign at each place on every line that names keys.

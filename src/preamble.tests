@@ -19,6 +19,11 @@ test "indents, widths and gaps place the keys" {
   ]
 }
 
+test "a row's first word is always its indent" {
+  expect read_keyboard(split("row 1 2 3")).find("1") is none
+  expect read_keyboard(split("row 0 1 2 3")).find("1") == KeyId(0)
+}
+
 test "a slip may name no key, one or two, even if they're digits" {
   expect rules_in("row 0 1 2\nslip drop 3\nslip double 2 1\nslip neighbor 1 2 5") == [
     Rule { kind: :drop, keys: [], cost: 3 },
