@@ -18,6 +18,8 @@ None.
 8. The report never says that no change helps with something that it didn't try to mend.
 9. Following the advice never creates a yes that makes a confirmation no protection, by doubling or
    by brushing.
+10. No suggestion changes the keys of a command that I marked `keep`, or any of its answers.
+11. `keep` changes neither the exit code nor anything in the report above SUGGESTED KEYS.
 
 ## Other rules
 - A confirmation that's no protection adds nothing to a score. Once the person has slipped, a
@@ -53,15 +55,20 @@ None.
 - A file with no keyboard, no slips or no harmful command is refused. So is one with a control
   character other than a tab, or a line break other than LF or CR LF, even in a comment. So is one
   with a bare `#` after a line's words, even where a comment is allowed.
-- Only the commands involved are changed: those that are meant, asked about or run in an accident.
-  A weak confirmation gets a new yes, or if none will do, other keys to ask it or to say no.
+- Only the commands involved are changed: those that are meant, asked about or run in an accident,
+  and aren't kept. A weak confirmation gets a new yes, or if none will do, other keys to ask it or
+  to say no. A kept command's stays weak, and still fails the check.
+- If nothing is suggested, the advice names the kept commands involved, in the order of the file,
+  and says that no other keys were tried for them. It then says that no change helps only of the
+  other commands involved, and not at all if there are none.
 - A change that turns a yes that doubling gives into one that brushing gives, or the other way
   around, counts as creating such a yes, and isn't suggested.
 - Keys are only tried for weak confirmations, and for the listed accidents that are too easy. If
-  `--top 0` suggests nothing, it says that no change helps only if a confirmation is no protection,
-  and then that no keys were tried for the accidents only if one is too easy.
+  `--top 0` suggests nothing, it says that no change helps only if a confirmation that isn't kept
+  is no protection, and then that no keys were tried for the accidents only if one is too easy.
 - A suggestion replaces one key or adds one at the end, and no line is changed twice in one report.
   Weak confirmations come first. A change that ends the accident is preferred, then one that adds no
   press, that avoids keys like esc, that mends the most, that moves a harmless command, that uses a
   letter or a digit, and last the key that's farthest from anything destructive. A destructive key
-  moves as far as it can from every key in use.
+  moves as far as it can from every key in use. `keep` only takes changes out of this order: a kept
+  command's keys and accidents still count in ranking the rest.
