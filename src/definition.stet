@@ -27,6 +27,7 @@ pub data Command {
   mode: ModeId,
   binding: Binding,
   is_harmful: Bool,
+  is_kept: Bool,  // No change is suggested to its keys or its answers.
   then: ModeId,
   confirmation: Confirmation?,
 }

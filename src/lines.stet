@@ -10,6 +10,7 @@ pub table Keyword | usage: Str {
   stray           | "stray ignore|cancel|restart"
   command         | "command NAME: KEY..."
   harmful         | "harmful"
+  keep            | "keep"
   then            | "then MODE"
   yes             | "yes KEY..."
   no              | "no KEY..."

@@ -27,7 +27,7 @@ test "a # inside a word begins no comment" {
 }
 
 test "on any other line, a bare # is a mistake, but a comment that says something isn't" {
-  keyword = each("safe", "unnoticed", "mode", "stray", "harmful", "then", "otherwise")
+  keyword = each("safe", "unnoticed", "mode", "stray", "harmful", "keep", "then", "otherwise")
   expect split("{keyword} a {each("#", "#:2", "#  # the last one")}") fails Mistake {
     line: some(1),
     message: "'#' starts a comment, so call that key 'hash'",

@@ -574,3 +574,29 @@ test "a suggested yes can't be brushed with the key that asks, at any cost" with
     expect run_command("ann.keys --top 0") == CommandResult { exit_code: 1, stdout }
   })
 }
+
+const home_row = "row 0 a s d f g h j\nslip neighbor 3\nmode inbox\n"
+
+test "a keep with words after it, or under no command, exits with 2" with scenarios {
+  (star, message) = each(
+    ("command Star: s\nkeep s", "line 5: write this as: keep"),
+    ("keep\ncommand Star: s", "line 4: 'keep' belongs under a command"),
+  )
+  stderr = "steady: ann.keys, {message}\n"
+  with_file("{home_row}{star}\ncommand Delete: d\nharmful\n", () => {
+    expect run_command("ann.keys") == CommandResult { exit_code: 2, stderr }
+  })
+}
+
+test "a safe set whose commands are kept exits with 0" with scenarios {
+  stdout = """
+    No accident is too easy (scoring less than 4).
+
+    Command         Easiest accident  Confirmation
+    Delete (inbox)  out of reach      none
+
+    """
+  with_file("{home_row}command Star: a\nkeep\ncommand Delete: j\nharmful\nkeep\n", () => {
+    expect run_command("ann.keys") == CommandResult { stdout }
+  })
+}

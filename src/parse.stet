@@ -15,9 +15,9 @@ table Place | description: Str {
 }
 
 table place_of(keyword: Keyword) -> Place {
-  :row or :slip or :safe or :unnoticed or :mode  => :top
-  :stray or :command                             => :mode
-  :harmful or :then or :yes or :no or :otherwise => :command
+  :row or :slip or :safe or :unnoticed or :mode           => :top
+  :stray or :command                                      => :mode
+  :harmful or :keep or :then or :yes or :no or :otherwise => :command
 }
 
 fn check_place(lines: [Line], place: Place) {
@@ -35,6 +35,13 @@ fn read_number(lines: [Line], keyword: Keyword, least: Int) -> Int? {
 fn read_stray(lines: [Line], keyword: Keyword) -> Stray? {
   line = try single(lines, keyword)
   Stray.from_name(line.text()) else fail line.misused()
+}
+
+// Whether there's a line that's just this keyword.
+fn read_mark(lines: [Line], keyword: Keyword) -> Bool {
+  line = single(lines, keyword) else return false
+  if not line.words.is_empty() { fail line.misused() }
+  true
 }
 
 fn read_binding(keyboard: Keyboard, line: Line, names: [Text]) -> Binding {
@@ -92,14 +99,15 @@ fn read_command(keyboard: Keyboard, modes: [Mode], mode: ModeId, section: Sectio
   (name, some(keys)) = text.cut(':') else fail line.misused()
   if name.is_blank() { fail line.misused() }
 
-  harmful = single(section.body, :harmful)
-  if harmful is some(mark) and not mark.words.is_empty() { fail mark.misused() }
+  is_harmful = read_mark(section.body, :harmful)
+  is_kept = read_mark(section.body, :keep)
 
   Command {
     name: name.trim(),
     mode,
     binding: read_binding(keyboard, line, keys.words().map(word => "{word}")),
-    is_harmful: harmful is not none,
+    is_harmful,
+    is_kept,
     then: if single(section.body, :then) is some(then) { find_mode(modes, then) } else { mode },
     confirmation: read_confirmation(keyboard, section),
   }

@@ -18,7 +18,7 @@ fn complaint(rest: Str) -> Text {
 test "a command with everything" {
   definition = parse_after_hand(
     "safe 9; unnoticed 0; mode my mail; stray cancel; command Erase all: a b; harmful; then home;"
-      + "yes y; yes c c; no n; otherwise restart; mode home"
+      + "yes y; yes c c; no n; otherwise restart; keep; mode home"
   )
   expect definition.safe == 9 and definition.unnoticed == 0
   expect definition.modes[0] == Mode { name: "my mail", stray: :cancel }
@@ -29,6 +29,7 @@ test "a command with everything" {
       mode: ModeId(0),
       binding: Binding { keys: [KeyId(0), KeyId(1)], line: 8 },
       is_harmful: true,
+      is_kept: true,
       then: ModeId(1),
       confirmation: Confirmation {
         yes: [
@@ -49,6 +50,26 @@ test "what's left out has a default, and by default no single slip is safe" {
   expect definition.commands[0].confirmation?.otherwise == :ignore
   look = definition.commands[1]
   expect not look.is_harmful and look.then == look.mode and look.confirmation is none
+  expect not look.is_kept
+}
+
+test "keep may be anywhere among a command's lines, and covers that command alone" {
+  var lines: List<Text> = ["harmful", "yes y", "no n", "then k"]
+  lines.insert(each(0..=4), each("keep", "keep  # She knows it by heart."))
+  definition = parse_after_hand(
+    "mode m; command A: a; command B: b; {lines.join(";")}; command C: c; mode k; command B: b"
+  )
+  expect definition.commands.map(command => command.is_kept) == [false, true, false, false]
+}
+
+test "keep is refused as harmful is" {
+  mark = each("harmful", "keep")
+  expect complaint("mode m; command A: a; {mark} a") == "6: write this as: {mark}"
+  expect complaint("mode m; command A: a; {mark}; then m; {mark}")
+    == "8: '{mark}' was already given on line 6"
+  expect complaint("safe 1; {mark}; mode m") == "5: '{mark}' belongs under a command"
+  expect complaint("mode m; command A: a; mode k; {mark}; command B: b")
+    == "7: '{mark}' belongs under a command"
 }
 
 test "sequences clash within a mode or a confirmation, but not across them" {
