@@ -136,7 +136,8 @@ fn is_weaker(profile: Profile, after: Command, before: Command) -> Bool {
   })
 }
 
-// Returns none if the new keys would clash, or would let a doubled press or a brush give a yes.
+// Returns none if the command is kept, or if the new keys would clash, or would let a doubled press
+// or a brush give a yes.
 pub fn apply(definition: Definition, change: Change) -> Definition? {
   // The one binding gets the new keys, and nothing else changes.
   claim if result is some(changed) {
@@ -159,6 +160,8 @@ pub fn apply(definition: Definition, change: Change) -> Definition? {
   }
 
   site = change.site
+  if definition.commands[site.command].is_kept { return none }
+
   binding = Binding { keys: change.keys, line: binding_at(definition, site).line }
   if rivals(definition, site).any(rival => binding_at(definition, rival).clashes_with(binding)) {
     return none

@@ -33,6 +33,13 @@ test "a yes can't become the no, the key that asks, or one key twice" {
 
 test "a no can't become the yes" { expect allowed(erase, :no(0)) == "s, n s, d, n d, n y, n n" }
 
+test "neither a kept command's keys nor any of its answers can change" {
+  var definition = sample()
+  definition.commands[erase].is_kept = true
+  expect allowed(erase, each(Slot.keys, :yes(0), :no(0)), definition) == ""
+  expect allowed(star, :keys, definition) == allowed(star, :keys)
+}
+
 fn avoided(command: CommandId, slot: Slot) -> Text {
   definition = sample()
   definition.keyboard.spell(keys_to_avoid(definition, Site { command, slot }).keys())

@@ -27,10 +27,10 @@ fn weak_yes_count(definition: Definition, id: CommandId) -> Int {
 // This edits the file as a helper would, going only by the printed advice, and checks it afresh.
 test "each suggestion leaves a valid file with no accident worse, and the count that it promised" {
   set_time_limit(120s)
-  var lines = World(each(0..80), each(3, 6), has_brushes: each(false, true))
-    .source()
-    .lines()
-    .map(line => "{line}")
+  seed = each(0..110)
+  var world = World(seed, each(3, 6), has_brushes: each(false, true))
+  if seed >= 80 { world = world.with_some_kept(seed) }
+  var lines = world.source().lines().map(line => "{line}")
   var definition = parse(lines.join("\n"))
   var risks = too_easy(definition)
   plan = make_plan(definition, 3)
@@ -48,6 +48,7 @@ test "each suggestion leaves a valid file with no accident worse, and the count 
     expect after.all((hazard, score) => risks.get(hazard) is some(before) and before <= score)
     expect (suggestion.too_easy_before, suggestion.too_easy_after) == (risks.size, after.size)
     for id, command in changed.commands {
+      if world.shortcuts[id].is_kept { expect command == definition.commands[id] }
       expect is_protected(changed.profile, command)
         or not is_protected(definition.profile, definition.commands[id])
     }

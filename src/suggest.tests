@@ -1,5 +1,7 @@
+import ./parse { parse }
 import ./protection { is_protected }
 import ./samples { define }
+import ./worlds { World }
 
 // Each suggestion as "old > new".
 fn suggested(source: Str, top: Size = 10) -> List<Text> {
@@ -71,4 +73,21 @@ test "only the accidents that are shown are mended" {
 test "a change that only makes an accident harder is still suggested" {
   plan = make_plan(define("row 0 d; slip double 1; safe 9; unnoticed 0; {erase}"), 10)
   expect plan.suggestions.size == 1 and plan.too_easy_count() == 1
+}
+
+test "a kept command's weak confirmation is left as it is, and the other command moves" {
+  expect suggested("slip neighbor 1; {erase}; keep; yes d; no a; command Star: s") == ["s > k"]
+}
+
+// So `keep` only takes changes out of the order of preference.
+test "keeping the commands that the advice leaves alone doesn't change the advice" {
+  set_time_limit(120s)
+  seed = each(0..100)
+  var definition = parse(World(seed, 3 + seed % 3, has_brushes: seed % 2 == 0).source())
+  suggestions = make_plan(definition, 3).suggestions
+  for id in definition.command_ids() {
+    definition.commands[id].is_kept = suggestions.all(made => made.change.site.command != id)
+  }
+
+  expect make_plan(definition, 3).suggestions == suggestions
 }

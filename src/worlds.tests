@@ -7,7 +7,14 @@ pub data Row { indent: Int, cells: List<Cell> }
 
 pub data Question { yes: List<List<Int>>, no: List<List<Int>>, otherwise: Text }
 
-pub data Shortcut { mode: Int, keys: List<Int>, is_harmful: Bool, then: Int, question: Question? }
+pub data Shortcut {
+  mode: Int,
+  keys: List<Int>,
+  is_harmful: Bool,
+  is_kept: Bool = false,
+  then: Int,
+  question: Question?,
+}
 
 pub data World {
   key_count: Int,
@@ -108,6 +115,13 @@ pub fn World.new(seed: Int, key_count: Int, has_brushes: Bool = false) -> World 
   world
 }
 
+// The same set, with about half of its commands kept.
+pub fn World.with_some_kept(self, seed: Int) -> World {
+  var rng = random.new(seed), world = self
+  for edit shortcut in world.shortcuts { shortcut.is_kept = rng.below(2) == 0 }
+  world
+}
+
 pub fn spell(keys: [Int]) -> Text { keys.map(key => "k{key}").join(" ") }
 
 fn in_keys(halves: Int) -> F64 { F64(halves) / 2.0 }
@@ -130,6 +144,7 @@ pub fn World.source(self) -> Text {
       if shortcut.mode != mode { continue }
       lines.push("command c{id}: {spell(shortcut.keys)}\nthen m{shortcut.then}")
       if shortcut.is_harmful { lines.push("harmful") }
+      if shortcut.is_kept { lines.push("keep") }
       question = shortcut.question else continue
       for answer in question.yes { lines.push("yes {spell(answer)}") }
       for answer in question.no { lines.push("no {spell(answer)}") }
