@@ -225,12 +225,23 @@ fn describe_suggestion(definition: Definition, suggestion: Suggestion) -> Text {
   "{definition.title(change.site.command)}: {instruction}\n{indented(details)}"
 }
 
-// It only says that no change helps if some were tried.
+// It only says that no change helps if some were tried, and never says so of a kept command.
 fn why_nothing_is_suggested(plan: Plan) -> Text {
+  definition = plan.definition
+  kept = plan.involved.keys().filter(id => definition.commands[id].is_kept).sorted()
   var text = ""
-  if plan.top > 0 or weak_count(plan.definition) > 0 {
-    text += "No change of a single key in the commands involved helps with what's shown\n"
-      + "without making something worse.\n"
+  for id in kept {
+    text += "{definition.title(id)} is marked 'keep', so no other keys were tried for it.\n"
+  }
+
+  if plan.involved.size > kept.size {
+    text += if kept.is_empty() {
+      "No change of a single key in the commands involved helps with what's shown\n"
+        + "without making something worse.\n"
+    } else {
+      "Where what's shown involves other commands, no change of a single key in those helps\n"
+        + "without making something worse.\n"
+    }
   }
 
   if plan.top == 0 and plan.too_easy_count() > 0 {

@@ -87,14 +87,23 @@ fn allowed_changes(definition: Definition, id: CommandId) -> List<Definition> {
 }
 
 // The report speaks for each accident that it shows, or for the easiest if it only counts them,
-// unless it says that they weren't tried.
+// unless it says that they weren't tried. It speaks for a kept command too, unless it names it.
 test "when the advice has nothing to offer, no key of a command that it speaks for would help" {
   set_time_limit(120s)
-  seed = each(0..500)
-  definition = parse(World(seed, 2, has_brushes: seed >= 400).source())
+  seed = each(0..600)
+  var world = World(seed, 2, has_brushes: 400 <= seed < 520)
+  if seed >= 500 { world = world.with_some_kept(seed) }
+  var definition = parse(world.source())
   top = each(0..=2)
   plan = make_plan(definition, top)
   if not plan.suggestions.is_empty() { return }
+
+  printed = advice(definition, plan)
+  for id in definition.command_ids() {
+    is_named = printed.contains("{definition.title(id)} is marked 'keep'")
+    expect definition.commands[id].is_kept or not is_named
+    definition.commands[id].is_kept = is_named
+  }
 
   for id in definition.command_ids() {
     weak_count = weak_yes_count(definition, id)
@@ -104,7 +113,7 @@ test "when the advice has nothing to offer, no key of a command that it speaks f
     }
   }
 
-  if top == 0 and advice(definition, plan).contains("No keys were tried") { return }
+  if top == 0 and printed.contains("No keys were tried") { return }
 
   accidents = find_accidents(definition)
   risks = too_easy(definition).map((hazard, score) => (hazard, score))
@@ -135,6 +144,37 @@ test "the advice says no more than that no change helps, if it tried all that it
   expect conclusion(make_plan(define(source), top))
     == "No change of a single key in the commands involved helps with what's shown\n"
       + "without making something worse.\n"
+}
+
+fn untried(name: Str) -> Text {
+  "{name} (m) is marked 'keep', so no other keys were tried for it.\n"
+}
+
+test "the advice doesn't say that no change helps, if every command involved is kept" {
+  definition = define("""
+    row 0 s d f g h j; slip neighbor 1
+    mode m; command Erase: d; harmful; keep; command Star: s; keep; command Next: j; {each("keep", "")}
+    """)
+  expect conclusion(make_plan(definition, 1)) == untried("Erase") + untried("Star")
+  expect conclusion(make_plan(definition, 0))
+    == "No keys were tried for the accidents, because --top 0 shows none.\n"
+}
+
+test "the advice doesn't say that no change mends a kept command's confirmation" {
+  source = "row 0 d n k; slip drop 1; safe 1; mode m; command Erase: d; harmful; keep; yes d; no n"
+  expect conclusion(make_plan(define(source), each(0, 1))) == untried("Erase")
+}
+
+test "the advice says that no change helps only of the commands that aren't kept" {
+  source = "row 0 a b; slip neighbor 1; mode m; command Erase: a; harmful; command Send: b a"
+  expect conclusion(make_plan(define("{source}; keep"), 1))
+    == untried("Send")
+      + "Where what's shown involves other commands, no change of a single key in those helps\n"
+      + "without making something worse.\n"
+
+  // A kept command that isn't involved makes no difference.
+  expect conclusion(make_plan(define("{source}; mode k; command Look: a; keep"), 1))
+    == conclusion(make_plan(define(source), 1))
 }
 
 test "a change that mends a yes from another line says which yes" {

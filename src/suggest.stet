@@ -73,6 +73,7 @@ pub type Plan {
   pub readonly definition: Definition,
   pub readonly top: Size,  // The most accidents that it tries to mend.
   pub readonly suggestions: List<Suggestion> = [],
+  pub readonly involved: Set<CommandId> = Set(),  // In what it set out to mend, kept or not.
   risks: Risks,
 }
   claim after_following(@original, @suggestions) is some(changed)
@@ -244,6 +245,7 @@ fn every_intent(definition: Definition) -> List<IntentId> {
 fn Plan.improve(edit self, reason: Reason, sites: [Site]) -> Bool {
   claim identical(@original, old @original)
 
+  @involved.extend(sites.map(site => site.command))
   for candidate in @candidates(reason, sites) {
     change = candidate.change
     changed = apply(@definition, change) else panic("a candidate's change is allowed")
