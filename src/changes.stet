@@ -120,6 +120,13 @@ pub spec fn are_no_weaker(profile: Profile, after: [Command], before: [Command])
   }
 }
 
+// Each kept command is just as it was, with its keys and all of its answers.
+pub spec fn leave_kept_alone(after: [Command], before: [Command]) -> Bool {
+  every at, command in before {
+    if command.is_kept { after.get(at) == command }
+  }
+}
+
 // Turning a yes that doubling gives into one that brushing gives counts, and so does the reverse.
 fn is_weaker(profile: Profile, after: Command, before: Command) -> Bool {
   claim if not result and after.confirmation is some(now) and before.confirmation is some(was) {
@@ -155,6 +162,7 @@ pub fn apply(definition: Definition, change: Change) -> Definition? {
     are_no_weaker(definition.profile, changed.commands, definition.commands)
   }
 
+  claim if result is some(changed) { leave_kept_alone(changed.commands, definition.commands) }
   claim if result is some(changed) and have_no_clash(definition.commands) {
     have_no_clash(changed.commands)
   }

@@ -93,6 +93,9 @@ fn find_mode(modes: [Mode], line: Line) -> ModeId {
 
 fn read_command(keyboard: Keyboard, modes: [Mode], mode: ModeId, section: Section) -> Command {
   claim if succeeds { result.mode == mode and result.has_distinct_answers() }
+  claim if succeeds {
+    result.is_kept == section.body.any(each => each.keyword == :keep)
+  }
 
   line = section.heading
   text = line.text()

@@ -4,7 +4,7 @@ import parallel
 import unicode
 import ./changes {
   Change, Site, all_sites, apply, are_no_weaker, binding_at, changes_at, is_destructive,
-  keys_to_avoid, sites_of, weakness_at,
+  keys_to_avoid, leave_kept_alone, sites_of, weakness_at,
 }
 import ./definition { CommandId, Definition, have_no_clash }
 import ./intents { all_intents, intent_at }
@@ -57,6 +57,7 @@ pub spec fn after_following(original: Definition, suggestions: [Suggestion]) -> 
     are_no_weaker(original.profile, changed.commands, original.commands)
   }
 
+  claim if result is some(changed) { leave_kept_alone(changed.commands, original.commands) }
   claim if result is some(changed) and have_no_clash(original.commands) {
     have_no_clash(changed.commands)
   }
@@ -95,6 +96,16 @@ pub proof fn following_is_safe(plan: Plan, count: Size) {
         has_protection(changed.profile, changed.commands[at])
       }
     }
+}
+
+// However many of the suggestions the helper has followed, each kept command is as it was.
+pub proof fn following_leaves_kept_alone(plan: Plan, count: Size) {
+  require have_no_clash(plan.original.commands), count <= plan.suggestions.size
+
+  claim after_following(plan.original, plan.suggestions[..count]) is some(changed)
+    and leave_kept_alone(changed.commands, plan.original.commands)
+
+  following_is_safe(plan, count)
 }
 
 pub fn Plan.too_easy_count(self) -> Int { @risks.size }
