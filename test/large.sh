@@ -1,6 +1,6 @@
 #!/bin/sh
 # Checks a set of 500 commands in 10 modes, which is far more than one person would learn,
-# without brushes and with them.
+# without brushes, with them, and with every other command kept.
 set -eu
 
 {
@@ -25,8 +25,9 @@ set -eu
 } > large.keys
 
 { echo 'slip brush 3'; cat large.keys; } > brushed.keys
+awk '{ print } /^command c[0-9]*[02468]:/ { print "keep" }' large.keys > kept.keys
 
-for set in large brushed; do
+for set in large brushed kept; do
   code=0
   "$PROGRAM" $set.keys > $set.out || code=$?
   test "$code" = 1
@@ -35,3 +36,9 @@ for set in large brushed; do
 done
 
 grep -q "One finger can't both ask and give" brushed.out
+
+# Some even-numbered command is moved, unless they're kept.
+moved='^[0-9]*\. c[0-9]*[02468] .* in place of '
+grep -q "$moved" large.out
+if grep "$moved" kept.out; then exit 1; fi
+test "$(sed '/^SUGGESTED KEYS/q' kept.out)" = "$(sed '/^SUGGESTED KEYS/q' large.out)"
