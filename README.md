@@ -61,6 +61,7 @@ own.
 | `stray restart` | What a wrong key does to a half-typed command: `ignore` keeps waiting, `cancel` abandons the command, and `restart` (the default) also lets the key begin another. |
 | `command Delete letter: x d` | Begins a command, and gives its keys in order. The lines below belong to it. |
 | `harmful` | Running it by accident matters. |
+| `keep` | Its keys and its answers stay as they are: [the advice leaves it alone](#keys-that-must-stay). |
 | `then bin` | The mode that it leads to. By default it stays in this one. |
 | `yes y`, `no n` | It asks for confirmation, and these keys answer. Give both, and repeat either line for each other answer that works. |
 | `otherwise ignore` | Like `stray`, for a wrong key at the confirmation. It's `ignore` by default. |
@@ -78,6 +79,28 @@ for `slip brush` if the file has brushes:
     slip neighbor 3
     slip neighbor shift enter 3
     slip neighbor enter shift 3
+
+## Keys that must stay
+
+If a shortcut has been a habit for years, or the program won't let you change it, put `keep`
+anywhere among that command's lines:
+
+    command Star: s
+      keep  # She knows this one by heart.
+    command Delete: d
+      harmful
+
+The advice then chooses among the other commands involved, so here it moves Delete in place of Star.
+`keep` covers the command's own keys, and every yes and no of its confirmation. Any command may have
+it, harmful or not. It doesn't cover a command with the same name or keys in another mode. A kept
+command's keys still count when judging how far away a new key is.
+
+**`keep` excuses nothing.** The exit code and the report above SUGGESTED KEYS stay the same, so an
+accident between kept commands, or a kept confirmation that's no protection, still fails the check.
+If nothing is suggested, the advice names the kept commands involved, since taking `keep` off one
+may let it find a change:
+
+    Star (inbox) is marked 'keep', so no other keys were tried for it.
 
 ## Brushes
 
@@ -135,6 +158,9 @@ worded. They cover any run that finishes.
   question is given a whole yes.
 - **One brush never both asks about and runs a command whose confirmation counts as protection,**
   whatever was typed before, and whichever key is aimed at or lands first.
+- **The suggested changes leave each kept command as it was,** with its keys and all of its answers,
+  however many of them are made. A command is read as kept just when `keep` is among its lines.
+  Sorting the file's lines under their commands, and printing the changes, are only tested.
 - A file is refused if its keys clash, or if it has no harmful command.
 - A line that names keys is split into all of its words, or else refused, so none of it is dropped
   as a comment. Turning those words into keys is only tested.
@@ -159,9 +185,13 @@ worded. They cover any run that finishes.
   brushes.
 - That suggestions are found, that they help, that an accident is compared with the same intent's
   before the change, and that the printed lines and counts are right. Tests follow the printed
-  advice on 320 random sets, half with brushes. On 500 more, 100 with brushes, when it says that no
-  change helps, they try every change to the commands involved, with `--top` from 0 to 2. Changes
-  are chosen one at a time, so may not be the fewest possible.
+  advice on 440 random sets, half with brushes and 120 with commands kept at random. On 600 more,
+  120 with brushes and 100 with commands kept at random, when it says that no change helps, they try
+  every change to the commands involved that it doesn't name as kept, with `--top` from 0 to 2.
+  Changes are chosen one at a time, so may not be the fewest possible.
+- That `keep` changes neither the exit code nor the report above SUGGESTED KEYS, on 60 random sets
+  and one of 500 commands. On 100 more, keeping the commands that the advice leaves alone doesn't
+  change its suggestions.
 - The rest of reading the file, including where each key lies. Tests put a wrong, missing or extra
   word on each line of 40 random files, and name a key by each ASCII sign in 60 more. In 6, they
   put each sign at each place on every line that names keys.
