@@ -31,8 +31,10 @@ exit code is 0 for an all-clear, 1 if an accident is too easy or a confirmation 
 2 for a mistake in the file or the options, and 3 if the report couldn't be written.
 
 **An all-clear doesn't cover slips that aren't looked for:**
-- **One finger hitting two keys, unless the file gives that a cost.** With no `slip brush` line, a
-  set can pass with its yes right beside the key that asks.
+- **Any slip that the file gives no cost, such as one finger hitting two keys.** With no
+  `slip brush` line, a set can pass with its yes right beside the key that asks.
+- **Harm that comes more than `unnoticed` commands after the first slip.** By default, only the
+  command with that slip and the next one are followed.
 - **A doubled "next" that gets the wrong letter deleted.** What a command acts on isn't followed.
   To have a doubled "next" reported, mark that command as `harmful`.
 
@@ -140,22 +142,25 @@ The time grows quickly with `unnoticed`, and with how many slips fit under `safe
 The proofs of the search begin with the definition as it was read, and stop before the report is
 worded. They cover any run that finishes.
 
+They only cover the accidents that are looked for: those made of slips that the file gives a cost,
+which do harm within `unnoticed` more commands. Timeouts are left out, and so is what a command acts
+on, as when a doubled "next" gets the wrong letter deleted. [src/ways.stet](src/ways.stet) says
+exactly what counts, following [NOTES.md](NOTES.md).
+
 **Proved**
 - **No accident is missed or made to look harder than it is,** with any number of slips, and the
-  lowest scores come first. [src/ways.stet](src/ways.stet) says what counts as an accident. It
-  follows [NOTES.md](NOTES.md), so it includes brushes, and leaves out timeouts and what a command
-  acts on.
-- **An all-clear means that the set is safe from the slips that are looked for,** which leave out
-  brushes that have no cost, and a doubled "next" that gets the wrong letter deleted. Apart from
-  `--help`, the exit code is only 0 if the file was accepted, no accident scores less than `safe`,
-  every confirmation counts as protection, and the report was written.
+  lowest scores come first.
+- **An all-clear means that no accident scores less than `safe`,** and that every confirmation
+  counts as protection. Apart from `--help`, the exit code is only 0 if that's so, the file was
+  accepted and the report was written.
 - **An accident's score is the sum of its slips' costs,** and a correct press costs nothing. Each
   slip costs what the most specific `slip` line gives, or 0 if it's a doubled press toward a yes
   after an earlier slip. Each step's effect is what the computer does with that press.
 - **A spare press never runs a command whose confirmation counts as protection,** whatever was typed
-  before. Nor can spare presses turn a no into a yes, unless one abandons the question and it's
-  asked again, which is listed as an accident. A command with a confirmation runs only when its own
-  question is given a whole yes.
+  before. Nor can spare presses turn a no into a yes while the question is waiting. They may still
+  end the question and ask it again, so that a later key says yes. That counts as an accident, and
+  the confirmation still counts as protection.
+- A command with a confirmation runs only when its own question is given a whole yes.
 - **One brush never both asks about and runs a command whose confirmation counts as protection,**
   whatever was typed before, and whichever key is aimed at or lands first.
 - **The suggested changes leave each kept command as it was,** with its keys and all of its answers,
