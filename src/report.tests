@@ -1,4 +1,5 @@
 import ./changes { Site, all_sites, apply, changes_at, sites_of }
+import ./machine { State, press }
 import ./parse { parse }
 import ./samples { define }
 import ./search { find_accidents }
@@ -24,6 +25,18 @@ fn weak_yes_count(definition: Definition, id: CommandId) -> Int {
   sites_of(definition, id).count(site => weakness_at(definition, site) is not none)
 }
 
+// Whether typing this as it was before any change runs a harmful command that it didn't then.
+fn does_harm(habit: Intent, changed: Definition) -> Bool {
+  var state = State { mode: habit.from }, harms = List<CommandId>()
+  for key in habit.keys {
+    response = press(changed, state, key)
+    if response.effect is :ran(id) and changed.commands[id].is_harmful { harms.push(id) }
+    state = response.next
+  }
+
+  not harms.is_empty() and (habit.is_refusal or harms != [habit.command])
+}
+
 // This edits the file as a helper would, going only by the printed advice, and checks it afresh.
 test "each suggestion leaves a valid file with no accident worse, and the count that it promised" {
   set_time_limit(120s)
@@ -33,6 +46,7 @@ test "each suggestion leaves a valid file with no accident worse, and the count 
   var lines = world.source().lines().map(line => "{line}")
   var definition = parse(lines.join("\n"))
   var risks = too_easy(definition)
+  habits = all_intents(definition)
   plan = make_plan(definition, 3)
   edits = advice(definition, plan)
     .lines()
@@ -45,6 +59,7 @@ test "each suggestion leaves a valid file with no accident worse, and the count 
     changed = parse(lines.join("\n"))
     after = too_easy(changed)
     expect aims(changed) == aims(definition)
+    expect not habits.any(habit => does_harm(habit, changed))
     expect after.all((hazard, score) => risks.get(hazard) is some(before) and before <= score)
     expect (suggestion.too_easy_before, suggestion.too_easy_after) == (risks.size, after.size)
     for id, command in changed.commands {

@@ -7,6 +7,7 @@ import ./changes {
   keys_to_avoid, leave_kept_alone, sites_of, weakness_at,
 }
 import ./definition { CommandId, Definition, have_no_clash }
+import ./habits { spares_habits }
 import ./intents { all_intents, intent_at }
 import ./keyboard { Keyboard, KeyId }
 import ./protection { has_protection }
@@ -62,10 +63,12 @@ pub spec fn after_following(original: Definition, suggestions: [Suggestion]) -> 
     have_no_clash(changed.commands)
   }
 
+  claim if result is some(changed) and suggestions.size > 0 { spares_habits(changed, original) }
+
   last = suggestions.last() else return original
   before = try after_following(original, suggestions[..suggestions.size - 1])
   after = try apply(before, last.change)
-  if is_no_riskier(after, before) { after } else { none }
+  if is_no_riskier(after, before) and spares_habits(after, original) { after } else { none }
 }
 
 // `definition` has all the suggested changes made.
@@ -104,6 +107,17 @@ pub proof fn following_leaves_kept_alone(plan: Plan, count: Size) {
 
   claim after_following(plan.original, plan.suggestions[..count]) is some(changed)
     and leave_kept_alone(changed.commands, plan.original.commands)
+
+  following_is_safe(plan, count)
+}
+
+// After each suggestion, typing a command as the checked file has it does no harm that wasn't
+// meant.
+pub proof fn following_spares_habits(plan: Plan, count: Size) {
+  require have_no_clash(plan.original.commands), 1 <= count <= plan.suggestions.size
+
+  claim after_following(plan.original, plan.suggestions[..count]) is some(changed)
+    and spares_habits(changed, plan.original)
 
   following_is_safe(plan, count)
 }
