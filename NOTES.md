@@ -20,6 +20,8 @@ None.
    by brushing.
 10. No suggestion changes the keys of a command that I marked `keep`, or any of its answers.
 11. `keep` changes neither the exit code nor anything in the report above SUGGESTED KEYS.
+12. However many of the suggestions I follow, typing a command the old way, with no slip, never runs
+    a harmful command that wasn't meant.
 
 ## Other rules
 - A confirmation that's no protection adds nothing to a score. Once the person has slipped, a
@@ -63,6 +65,9 @@ None.
   other commands involved, and not at all if there are none.
 - A change that turns a yes that doubling gives into one that brushing gives, or the other way
   around, counts as creating such a yes, and isn't suggested.
+- The old way to type a command is its keys and any one of its answers, as the checked file has
+  them, from its own mode. That may still ask about a harmful command, or run that same command once
+  if it wasn't a no. A change that lets it do any other harm counts as making something worse.
 - Keys are only tried for weak confirmations, and for the listed accidents that are too easy. If
   `--top 0` suggests nothing, it says that no change helps only if a confirmation that isn't kept
   is no protection, and then that no keys were tried for the accidents only if one is too easy.

@@ -104,6 +104,16 @@ may let it find a change:
 
     Star (inbox) is marked 'keep', so no other keys were tried for it.
 
+## Old habits
+
+People go on typing a command the old way long after it has moved. So no change is suggested that
+would let a command's old keys, with any of its old answers, run a harmful command that wasn't
+meant. They may still ask about one, or run a harmless one.
+
+**Keys that were given up before this check aren't known.** It only sees the file as it is now. If
+you follow the advice and check again, the new advice may put a harmful command on a key that the
+first advice freed, so compare it with what they used to type.
+
 ## Brushes
 
 A finger that lands on a key's edge may press its neighbor too. That's a *brush*, and **it's only
@@ -177,8 +187,9 @@ exactly what counts, following [NOTES.md](NOTES.md).
   that the search found. Otherwise the program stops.
 - Each change is tried before it's suggested. It's dropped if it clashes, creates a yes that makes a
   confirmation no protection by doubling or by brushing, makes an accident too easy, or makes a
-  too-easy one easier. So it's safe to stop after any of the suggestions, if they're followed in
-  order.
+  too-easy one easier. It's also dropped if, with the earlier ones made, typing a command as the
+  checked file has it, from its own mode and with no slip, would run a harmful command that wasn't
+  meant. So it's safe to stop after any of the suggestions, if they're followed in order.
 
 **Only tested**
 - That the search finishes, that its accidents pass the replay, and how ties are ranked. A separate

@@ -89,12 +89,13 @@ test "each suggestion leaves a valid file with no accident worse, and the count 
   }
 }
 
-// Each definition that's one key of this command away, and makes no accident worse.
+// Each definition that's one key of this command away, and makes no accident or habit worse.
 fn allowed_changes(definition: Definition, id: CommandId) -> List<Definition> {
   risks = too_easy(definition)
   sites_of(definition, id)
     .flat_map(site => changes_at(definition, site))
     .filter_map(change => apply(definition, change))
+    .filter(changed => not all_intents(definition).any(habit => does_harm(habit, changed)))
     .filter(
       changed => too_easy(changed)
         .all((hazard, score) => risks.get(hazard) is some(before) and before <= score)

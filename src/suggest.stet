@@ -7,7 +7,7 @@ import ./changes {
   keys_to_avoid, leave_kept_alone, sites_of, weakness_at,
 }
 import ./definition { CommandId, Definition, have_no_clash }
-import ./habits { spares_habits }
+import ./habits { makes_a_habit_harmful, spares_habits }
 import ./intents { all_intents, intent_at }
 import ./keyboard { Keyboard, KeyId }
 import ./protection { has_protection }
@@ -73,7 +73,7 @@ pub spec fn after_following(original: Definition, suggestions: [Suggestion]) -> 
 
 // `definition` has all the suggested changes made.
 pub type Plan {
-  pub readonly original: ProofOnly<Definition>,
+  pub readonly original: Definition,
   pub readonly definition: Definition,
   pub readonly top: Size,  // The most accidents that it tries to mend.
   pub readonly suggestions: List<Suggestion> = [],
@@ -274,6 +274,7 @@ fn Plan.improve(edit self, reason: Reason, sites: [Site]) -> Bool {
   for candidate in @candidates(reason, sites) {
     change = candidate.change
     changed = apply(@definition, change) else panic("a candidate's change is allowed")
+    if makes_a_habit_harmful(changed, @original) { continue }
     risks = @risks_if_no_worse(changed, every_intent(changed)) else continue
     prove every hazard: Hazard { account_for(risks, changed, hazard) }
     prove is_no_riskier(changed, @definition)
@@ -320,7 +321,7 @@ fn risks_of(definition: Definition) -> Risks {
 pub fn make_plan(definition: Definition, top: Size) -> Plan {
   claim identical(result.original, definition)
 
-  var plan = Plan { original: proof_only(definition), definition, top, risks: risks_of(definition) }
+  var plan = Plan { original: definition, definition, top, risks: risks_of(definition) }
   hazards = plan.risks.keys()
   for site in all_sites(definition) {
     if weakness_at(plan.definition, site) is none or plan.improve(:weak_yes(site), [site]) {
