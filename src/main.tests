@@ -1020,3 +1020,52 @@ test "a question's old no doesn't become its yes" with scenarios {
     expect run_command("ann.keys") == CommandResult { exit_code: 1, stdout }
   })
 }
+
+test "a command in the accident as it's printed may move, though another's ties with it"
+    with scenarios {
+  source = """
+    row 0 a s d f
+    slip neighbor 3
+    slip drop 3
+    mode m
+    command Erase: d a
+      harmful
+      keep
+      then other
+    command Open: a s
+      then other
+    command Star: a f
+      keep
+    mode other
+    """
+  stdout = """
+    1 accident is too easy (scoring less than 4).
+
+    Command    Easiest accident  Confirmation
+    Erase (m)  score 3, 1 slip   none
+
+    EASIEST ACCIDENTS (1 of 1)
+
+    1. Erase (m): score 3, too easy
+       Intended: Star (m), then Open (m)
+       Meant  Pressed  Slip      Cost  The computer
+       a      a                        waits for more
+       f      d        neighbor     3  waits for more
+       a      a                        runs Erase (m)
+       s      s                        ignores it
+
+    SUGGESTED KEYS
+
+    1. Open (m): use 'a d' in place of 'a s'
+       It's harder to slip from Star (m) into an unwanted Erase (m).
+       Accidents that are too easy: 1 before, 0 after.
+       Change line 9 to: command Open: a d
+
+    Make the changes in order, as each counts on those before it. Then:
+    No accident is too easy (scoring less than 4).
+
+    """
+  with_file(source, () => {
+    expect run_command("ann.keys") == CommandResult { exit_code: 1, stdout }
+  })
+}
