@@ -47,6 +47,7 @@ test "each suggestion leaves a valid file with no accident worse, and the count 
   var definition = parse(lines.join("\n"))
   var risks = too_easy(definition)
   habits = all_intents(definition)
+  involved = involved_as_printed(definition, 3)
   plan = make_plan(definition, 3)
   edits = advice(definition, plan)
     .lines()
@@ -58,6 +59,7 @@ test "each suggestion leaves a valid file with no accident worse, and the count 
     lines[(number.to_int() else panic("and its number")) - 1] = text
     changed = parse(lines.join("\n"))
     after = too_easy(changed)
+    expect involved.has(suggestion.change.site.command)
     expect aims(changed) == aims(definition)
     expect not habits.any(habit => does_harm(habit, changed))
     expect after.all((hazard, score) => risks.get(hazard) is some(before) and before <= score)
@@ -141,6 +143,29 @@ test "when the advice has nothing to offer, no key of a command that it speaks f
       }
     }
   }
+}
+
+// The commands of the weak confirmations, and those named in the too-easy accidents that are shown.
+fn involved_as_printed(definition: Definition, top: Size) -> List<CommandId> {
+  shown = find_accidents(definition)
+    .first_items(top)
+    .map(accident => describe_accident(definition, accident))
+    .filter(printed => printed.contains(", too easy"))
+  definition.command_ids().filter(id => {
+    weak_yes_count(definition, id) > 0
+      or shown.any(printed => printed.contains(definition.title(id)))
+  })
+}
+
+test "with every command kept, the advice names just those in what's printed" {
+  set_time_limit(120s)
+  seed = each(0..400)
+  var definition = parse(World(seed, 3 + seed % 3, has_brushes: seed % 2 == 0).source())
+  for edit command in definition.commands { command.is_kept = true }
+  top = 1 + seed % 4
+  printed = advice(definition, make_plan(definition, top))
+  expect definition.command_ids().filter(id => printed.contains(definition.title(id)))
+    == involved_as_printed(definition, top)
 }
 
 test "the advice says when it leaves accidents, and when it has nothing to offer" {
