@@ -57,9 +57,10 @@ None.
 - A file with no keyboard, no slips or no harmful command is refused. So is one with a control
   character other than a tab, or a line break other than LF or CR LF, even in a comment. So is one
   with a bare `#` after a line's words, even where a comment is allowed.
-- Only the commands involved are changed: those that are meant, asked about or run in an accident,
-  and aren't kept. A weak confirmation gets a new yes, or if none will do, other keys to ask it or
-  to say no. A kept command's stays weak, and still fails the check.
+- Only the commands involved are changed: those that are meant, asked about or run in an accident as
+  it's printed, and aren't kept. If a change leaves another way to the same harm, that way's other
+  commands wait for the next check. A weak confirmation gets a new yes, or if none will do, other
+  keys to ask it or to say no. A kept command's stays weak, and still fails the check.
 - If nothing is suggested, the advice names the kept commands involved, in the order of the file,
   and says that no other keys were tried for them. It then says that no change helps only of the
   other commands involved, and not at all if there are none.

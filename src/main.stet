@@ -48,7 +48,7 @@ fn main() -> u8 {
   is_all_clear = report.is_all_clear(definition, accidents)
   var output = report.findings(definition, accidents, options.top)
   if not is_all_clear {
-    output += "\n{report.advice(definition, make_plan(definition, options.top))}"
+    output += "\n{report.advice(definition, make_plan(definition, accidents, options.top))}"
   }
 
   io.write_stdout(output) catch e {

@@ -2,10 +2,16 @@
 import ./definition { Definition }
 import ./keyboard { KeyId }
 import ./parse { parse }
+import ./search { find_accidents }
+import ./suggest { Plan, make_plan }
 
 // Each `;` starts a new line.
 pub fn define(source: Str) -> Definition { parse(source.replace(";", "\n")) }
 
 pub fn keys_named(definition: Definition, names: Str) -> List<KeyId> {
   names.words().map(name => definition.keyboard.find(name) else panic("the test names real keys"))
+}
+
+pub fn plan_for(definition: Definition, top: Size) -> Plan {
+  make_plan(definition, find_accidents(definition), top)
 }

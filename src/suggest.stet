@@ -2,6 +2,7 @@
 // ones made, so the suggestions are safe together, and not just one at a time.
 import parallel
 import unicode
+import ./accident { Accident }
 import ./changes {
   Change, Site, all_sites, apply, are_no_weaker, binding_at, changes_at, is_destructive,
   keys_to_avoid, leave_kept_alone, sites_of, weakness_at,
@@ -293,9 +294,21 @@ fn Plan.improve(edit self, reason: Reason, sites: [Site]) -> Bool {
   false
 }
 
+// Makes changes at these sites until the accident is no longer too easy, or none helps.
+fn Plan.mend(edit self, accident: Accident, sites: [Site]) {
+  claim identical(@original, old @original)
+
+  intent = all_intents(@original).find(accident.intents[0]) else panic("it's this set's accident")
+  hazard = Hazard { intent, harm: accident.harm }
+
+  // Closing one route may leave another to the same harm.
+  while @risks.has(hazard) {
+    if not @improve(:accident(hazard), sites) { break }
+  }
+}
+
 // The bindings of the commands that were meant, and of those asked about or run by mistake.
-fn sites_on(definition: Definition, route: Route) -> List<Site> {
-  accident = Search(definition).accident(route)
+fn sites_in(definition: Definition, accident: Accident) -> List<Site> {
   var commands = Set.of(accident.intents.map(intent => intent.command))
   commands.add(accident.harm)
   for step in accident.steps {
@@ -305,7 +318,6 @@ fn sites_on(definition: Definition, route: Route) -> List<Site> {
   commands.keys().flat_map(command => sites_of(definition, command))
 }
 
-// The easiest come first.
 fn risks_of(definition: Definition) -> Risks {
   claim are_real(result, definition)
   claim every hazard: Hazard { account_for(result, definition, hazard) }
@@ -317,12 +329,12 @@ fn risks_of(definition: Definition) -> Risks {
   risks
 }
 
-// Mends the weak confirmations, and then those of the `top` easiest accidents that are too easy.
-pub fn make_plan(definition: Definition, top: Size) -> Plan {
+// Mends the weak confirmations, and then those of the first `top` accidents that are too easy.
+// `accidents` are the report's own, since another search might settle a tie with other commands.
+pub fn make_plan(definition: Definition, accidents: [Accident], top: Size) -> Plan {
   claim identical(result.original, definition)
 
   var plan = Plan { original: definition, definition, top, risks: risks_of(definition) }
-  hazards = plan.risks.keys()
   for site in all_sites(definition) {
     if weakness_at(plan.definition, site) is none or plan.improve(:weak_yes(site), [site]) {
       continue
@@ -332,13 +344,7 @@ pub fn make_plan(definition: Definition, top: Size) -> Plan {
     _ = plan.improve(:weak_yes(site), sites_of(definition, site.command))
   }
 
-  for hazard in hazards.first_items(top) {
-    // Closing one route may leave another to the same harm.
-    while plan.risks.get(hazard) is some(route) {
-      sites = sites_on(plan.definition, route)
-      if not plan.improve(:accident(hazard), sites) { break }
-    }
-  }
-
+  shown = accidents.first_items(top).filter(accident => accident.score < definition.safe)
+  for accident in shown { plan.mend(accident, sites_in(definition, accident)) }
   plan
 }

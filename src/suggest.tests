@@ -1,12 +1,12 @@
 import ./parse { parse }
 import ./protection { is_protected }
-import ./samples { define }
+import ./samples { define, plan_for }
 import ./worlds { World }
 
 // Each suggestion as "old > new".
 fn suggested(source: Str, top: Size = 10) -> List<Text> {
   definition = define("row 0 a s d f g h j k esc; {source}")
-  make_plan(definition, top).suggestions.map(suggestion => {
+  plan_for(definition, top).suggestions.map(suggestion => {
     present = binding_at(definition, suggestion.change.site).keys
     "{definition.keyboard.spell(present)} > {definition.keyboard.spell(suggestion.change.keys)}"
   })
@@ -32,12 +32,12 @@ test "a weak confirmation gets a new yes, even if no accident is too easy" {
 
 test "a weak yes isn't replaced by one that doubling makes out of the no" {
   definition = define("row 0 d gap n; slip drop 1; {erase}; yes d; no n")
-  plan = make_plan(definition, 0)
+  plan = plan_for(definition, 0)
   expect not plan.suggestions.any(each => definition.keyboard.spell(each.change.keys) == "d n")
 }
 
 test "if no other yes will do, a weak confirmation gets another key to ask it" {
-  plan = make_plan(define("row 0 d gap n; slip drop 1; {erase}; yes d; no n"), 0)
+  plan = plan_for(define("row 0 d gap n; slip drop 1; {erase}; yes d; no n"), 0)
   expect is_protected(plan.definition.profile, plan.definition.commands[0])
 }
 
@@ -47,7 +47,7 @@ test "a command that's run by mistake on the way to the harm may be the one to m
     mode letter; command Erase: a b; harmful; command Send: b; harmful; then home
     mode inbox; command Open: a b; then letter; command Reply: b; then letter
     """)
-  moved = make_plan(definition, 10).suggestions.map(each => each.change.site.command)
+  moved = plan_for(definition, 10).suggestions.map(each => each.change.site.command)
   expect moved.map(id => definition.title(id)) == ["Reply (inbox)"]
 }
 
@@ -56,7 +56,7 @@ test "a key like esc isn't made a yes while a letter will do, even if it would m
     row 0 s d gap n gap esc; slip neighbor 1
     {erase}; yes d; no n; command Star: s
     """)
-  expect definition.keyboard.spell(make_plan(definition, 0).suggestions[0].change.keys) == "s"
+  expect definition.keyboard.spell(plan_for(definition, 0).suggestions[0].change.keys) == "s"
 }
 
 test "a safe set is left alone" {
@@ -71,7 +71,7 @@ test "only the accidents that are shown are mended" {
 }
 
 test "a change that only makes an accident harder is still suggested" {
-  plan = make_plan(define("row 0 d; slip double 1; safe 9; unnoticed 0; {erase}"), 10)
+  plan = plan_for(define("row 0 d; slip double 1; safe 9; unnoticed 0; {erase}"), 10)
   expect plan.suggestions.size == 1 and plan.too_easy_count() == 1
 }
 
@@ -84,10 +84,10 @@ test "keeping the commands that the advice leaves alone doesn't change the advic
   set_time_limit(120s)
   seed = each(0..100)
   var definition = parse(World(seed, 3 + seed % 3, has_brushes: seed % 2 == 0).source())
-  suggestions = make_plan(definition, 3).suggestions
+  suggestions = plan_for(definition, 3).suggestions
   for id in definition.command_ids() {
     definition.commands[id].is_kept = suggestions.all(made => made.change.site.command != id)
   }
 
-  expect make_plan(definition, 3).suggestions == suggestions
+  expect plan_for(definition, 3).suggestions == suggestions
 }
