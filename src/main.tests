@@ -1069,3 +1069,74 @@ test "a command in the accident as it's printed may move, though another's ties 
     expect run_command("ann.keys") == CommandResult { exit_code: 1, stdout }
   })
 }
+
+test "a command from one accident may move to mend another, if nothing else helps" with scenarios {
+  source = """
+    row 0 a s d f
+    slip neighbor 3
+    slip drop 3
+    slip brush 2
+    safe 5
+    mode m
+    command Erase: f a
+      harmful
+      keep
+    command Open: f s
+      keep
+      then other
+    command Bin: s d
+      then other
+    command Star: f d
+    mode other
+    """
+  stdout = """
+    3 accidents are too easy (scoring less than 5).
+
+    Command    Easiest accident  Confirmation
+    Erase (m)  score 2, 1 slip   none
+
+    EASIEST ACCIDENTS (3 of 3)
+
+    1. Erase (m): score 2, too easy
+       Intended: Open (m)
+       Meant  Pressed  Slip            Cost  The computer
+       f      f                              waits for more
+              a        brushed with s     2  runs Erase (m)
+       s      s                              waits for more
+
+    2. Erase (m): score 4, too easy
+       Intended: Erase (m), then Open (m)
+       Meant  Pressed  Slip            Cost  The computer
+       f      f                              waits for more
+       a      a                              runs Erase (m)
+              s        brushed with a     2  waits for more
+       f      f                              waits for more
+              a        brushed with s     2  runs Erase (m)
+       s      s                              waits for more
+
+    3. Erase (m): score 4, too easy
+       Intended: Star (m), then Bin (m)
+       Meant  Pressed  Slip            Cost  The computer
+       f      f                              waits for more
+       d      d                              runs Star (m)
+              f        brushed with d     2  waits for more
+              a        brushed with s     2  runs Erase (m)
+       s      s                              waits for more
+       d      d                              runs Bin (m)
+
+    SUGGESTED KEYS
+
+    1. Bin (m): use 'd d' in place of 's d'
+       It's harder to slip from Erase (m) into an unwanted Erase (m).
+       Accidents that are too easy: 3 before, 2 after.
+       Change line 13 to: command Bin: d d
+
+    Make the changes in order, as each counts on those before it. Then:
+    2 accidents are too easy (scoring less than 5).
+    Check the changed file again to see what's left.
+
+    """
+  with_file(source, () => {
+    expect run_command("ann.keys") == CommandResult { exit_code: 1, stdout }
+  })
+}
