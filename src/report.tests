@@ -6,13 +6,19 @@ import ./search { find_accidents }
 import ./worlds { World }
 
 // The scores of the accidents that are too easy, by their first intent's position and their harm.
-fn too_easy(definition: Definition) -> Map<(Int, CommandId), Int> {
+type Scores = Map<(Int, CommandId), Int>
+
+fn too_easy(definition: Definition) -> Scores {
   intents = all_intents(definition)
   accidents = find_accidents(definition).filter(accident => accident.score < definition.safe)
   Map.of(accidents, accident => {
     position = intents.find(accident.intents[0]) else panic("an accident begins with an intent")
     ((Int(position), accident.harm), accident.score)
   })
+}
+
+fn is_no_worse(after: Scores, before: Scores) -> Bool {
+  after.all((hazard, score) => before.get(hazard) is some(was) and was <= score)
 }
 
 // Accidents are compared by their intents' positions, so a change has to keep these.
@@ -22,6 +28,18 @@ fn aims(definition: Definition) -> List<(CommandId, Bool)> {
 
 fn weak_yes_count(definition: Definition, id: CommandId) -> Int {
   sites_of(definition, id).count(site => weakness_at(definition, site) is not none)
+}
+
+// The commands of the weak confirmations, and those named in the too-easy accidents that are shown.
+fn involved_as_printed(definition: Definition, top: Size) -> List<CommandId> {
+  shown = find_accidents(definition)
+    .first_items(top)
+    .map(accident => describe_accident(definition, accident))
+    .filter(printed => printed.contains(", too easy"))
+  definition.command_ids().filter(id => {
+    weak_yes_count(definition, id) > 0
+      or shown.any(printed => printed.contains(definition.title(id)))
+  })
 }
 
 // Whether typing this as it was before any change runs a harmful command that it didn't then.
@@ -61,7 +79,7 @@ test "each suggestion leaves a valid file with no accident worse, and the count 
     expect involved.has(suggestion.change.site.command)
     expect aims(changed) == aims(definition)
     expect not habits.any(habit => does_harm(habit, changed))
-    expect after.all((hazard, score) => risks.get(hazard) is some(before) and before <= score)
+    expect is_no_worse(after, risks)
     expect (suggestion.too_easy_before, suggestion.too_easy_after) == (risks.size, after.size)
     for id, command in changed.commands {
       if world.shortcuts[id].is_kept { expect command == definition.commands[id] }
@@ -90,28 +108,21 @@ test "each suggestion leaves a valid file with no accident worse, and the count 
   }
 }
 
-// Each definition that's one key of this command away, and makes no accident or habit worse.
-fn allowed_changes(definition: Definition, id: CommandId) -> List<Definition> {
+// Each definition that's one key of this command away, and makes no accident or habit worse, with
+// its accidents that are too easy.
+fn allowed_changes(definition: Definition, id: CommandId) -> List<(Definition, Scores)> {
   risks = too_easy(definition)
   sites_of(definition, id)
     .flat_map(site => changes_at(definition, site))
     .filter_map(change => apply(definition, change))
     .filter(changed => not all_intents(definition).any(habit => does_harm(habit, changed)))
-    .filter(
-      changed => too_easy(changed)
-        .all((hazard, score) => risks.get(hazard) is some(before) and before <= score)
-    )
+    .map(changed => (changed, too_easy(changed)))
+    .filter(((_, after)) => is_no_worse(after, risks))
 }
 
 // The report speaks for each accident that it shows, or for the easiest if it only counts them,
 // unless it says that they weren't tried. It speaks for a kept command too, unless it names it.
-test "when the advice has nothing to offer, no key of a command that it speaks for would help" {
-  set_time_limit(120s)
-  seed = each(0..600)
-  var world = World(seed, 2, has_brushes: 400 <= seed < 520)
-  if seed >= 500 { world = world.with_some_kept(seed) }
-  var definition = parse(world.source())
-  top = each(0..=2)
+fn check_giving_up(take definition: Definition, top: Size) {
   plan = plan_for(definition, top)
   if not plan.suggestions.is_empty() { return }
 
@@ -122,38 +133,27 @@ test "when the advice has nothing to offer, no key of a command that it speaks f
     definition.commands[id].is_kept = is_named
   }
 
-  for id in definition.command_ids() {
-    weak_count = weak_yes_count(definition, id)
-    if weak_count == 0 { continue }
-    for changed in allowed_changes(definition, id) {
-      expect weak_yes_count(changed, id) == weak_count
-    }
-  }
-
-  if top == 0 and printed.contains("No keys were tried") { return }
-
-  accidents = find_accidents(definition)
+  count = if top == 0 and printed.contains("No keys were tried") { 0 } else { max(top, 1) }
   risks = too_easy(definition).map((hazard, score) => (hazard, score))
-  for at, (hazard, score) in risks.first_items(max(top, 1)) {
-    shown = describe_accident(definition, accidents[at])
-    for id in definition.command_ids().filter(each => shown.contains(definition.title(each))) {
-      for changed in allowed_changes(definition, id) {
-        expect too_easy(changed).get(hazard) == score
-      }
+  for id in involved_as_printed(definition, count) {
+    for (changed, after) in allowed_changes(definition, id) {
+      expect weak_yes_count(changed, id) == weak_yes_count(definition, id)
+      expect risks.first_items(count).all(((hazard, score)) => after.get(hazard) == score)
     }
   }
 }
 
-// The commands of the weak confirmations, and those named in the too-easy accidents that are shown.
-fn involved_as_printed(definition: Definition, top: Size) -> List<CommandId> {
-  shown = find_accidents(definition)
-    .first_items(top)
-    .map(accident => describe_accident(definition, accident))
-    .filter(printed => printed.contains(", too easy"))
-  definition.command_ids().filter(id => {
-    weak_yes_count(definition, id) > 0
-      or shown.any(printed => printed.contains(definition.title(id)))
-  })
+test "when the advice has nothing to offer, no key of a command that it speaks for would help" {
+  set_time_limit(120s)
+  seed = each(0..600)
+  var world = World(seed, 2, has_brushes: 400 <= seed < 520)
+  if seed >= 500 { world = world.with_some_kept(seed) }
+  check_giving_up(parse(world.source()), each(0..=2))
+}
+
+test "nor would a command from one accident help with another, in a crowded set" {
+  set_time_limit(120s)
+  check_giving_up(parse(World.crowded(each(0..420)).source()), 10)
 }
 
 test "with every command kept, the advice names just those in what's printed" {

@@ -115,6 +115,29 @@ pub fn World.new(seed: Int, key_count: Int, has_brushes: Bool = false) -> World 
   world
 }
 
+// One mode of two-key commands on four keys, so that one command's keys often change what a slip in
+// another leads to. The first is harmful and kept, and some lead to an empty mode.
+pub fn World.crowded(seed: Int) -> World {
+  var rng = random.new(seed), pairs = List.filled_by(16, at => [Int(at / 4), Int(at % 4)])
+  rng.shuffle(edit pairs)
+  World {
+    key_count: 4,
+    rows: [Row { indent: 0, cells: List.filled_by(4, key => Cell { key, width: 2 }) }],
+    slips: Map.of(["drop", "neighbor", "brush"], kind => ("{kind}", 2 + rng.below(2))),
+    safe: 5 + rng.below(2),
+    unnoticed: 1,
+    strays: ["restart", "restart"],
+    shortcuts: List.filled_by(4, at => Shortcut {
+      mode: 0,
+      keys: pairs[at],
+      is_harmful: at == 0,
+      is_kept: at == 0 or rng.below(2) == 0,
+      then: rng.below(2),
+      question: none,
+    }),
+  }
+}
+
 // The same set, with about half of its commands kept.
 pub fn World.with_some_kept(self, seed: Int) -> World {
   var rng = random.new(seed), world = self
