@@ -15,7 +15,8 @@ None.
    it's too easy already.
 6. A mistake in my file is pointed out, and never passes for an all-clear.
 7. A key that I wrote in my file is never silently left out of the check.
-8. The report never says that no change helps with something that it didn't try to mend.
+8. The report never says that no change helps with something that it didn't try to mend. If it
+   says so, no allowed change to a command involved helps with any of what's shown.
 9. Following the advice never creates a yes that makes a confirmation no protection, by doubling or
    by brushing.
 10. No suggestion changes the keys of a command that I marked `keep`, or any of its answers.
@@ -61,6 +62,8 @@ None.
   it's printed, and aren't kept. If a change leaves another way to the same harm, that way's other
   commands wait for the next check. A weak confirmation gets a new yes, or if none will do, other
   keys to ask it or to say no. A kept command's stays weak, and still fails the check.
+- Each accident is tried with its own commands. If nothing at all comes of that, each is tried again
+  with all the commands of the weak confirmations and of the listed accidents that are too easy.
 - If nothing is suggested, the advice names the kept commands involved, in the order of the file,
   and says that no other keys were tried for them. It then says that no change helps only of the
   other commands involved, and not at all if there are none.

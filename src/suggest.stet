@@ -346,5 +346,11 @@ pub fn make_plan(definition: Definition, accidents: [Accident], top: Size) -> Pl
 
   shown = accidents.first_items(top).filter(accident => accident.score < definition.safe)
   for accident in shown { plan.mend(accident, sites_in(definition, accident)) }
+  if plan.suggestions.is_empty() {
+    // A command's new keys may also catch the stray presses of an accident that it isn't in.
+    sites = plan.involved.keys().flat_map(command => sites_of(definition, command))
+    for accident in shown { plan.mend(accident, sites) }
+  }
+
   plan
 }
