@@ -134,6 +134,9 @@ test "a safe set exits with 0" with scenarios {
     Command       Easiest accident  Confirmation
     Erase (mail)  out of reach      needs a fresh press
 
+    Harm was only looked for in the command with the first slip and 1 more.
+    Raise 'unnoticed' in the file to look further.
+
     """
   with_file("row 0 d y n\nslip double 1\nmode mail\ncommand Erase: d\nharmful\nyes y\nno n", () => {
     expect run_command("ann.keys") == CommandResult { stdout }
@@ -233,6 +236,9 @@ test "a comment may have its own line, or follow a line that names no keys" with
     Command         Easiest accident  Confirmation
     Delete (inbox)  out of reach      needs a fresh press
 
+    Harm was only looked for in the command with the first slip and 1 more.
+    Raise 'unnoticed' in the file to look further.
+
     """
   with_file(source, () => { expect run_command("ann.keys") == CommandResult { stdout } })
 }
@@ -324,6 +330,9 @@ test "a brush's keys come in either order, at the most specific line's cost" wit
               a        brushed with s     4  runs Open (inbox)
        s      s                              runs Send (reading)
 
+    Harm was only looked for in the command with the first slip and 0 more.
+    Raise 'unnoticed' in the file to look further.
+
     """
   with_file(source, () => { expect run_command("ann.keys") == CommandResult { stdout } })
 }
@@ -409,6 +418,9 @@ test "a brush from a no, or within a longer yes, is only an accident" with scena
               y        brushed with u     3  runs Delete (inbox)
        u      u                              ignores it
 
+    Harm was only looked for in the command with the first slip and 0 more.
+    Raise 'unnoticed' in the file to look further.
+
     """
   with_file(source, () => { expect run_command("ann.keys") == CommandResult { stdout } })
 }
@@ -438,6 +450,9 @@ test "a meant press has one brush at most, and a neighboring or spare press has 
     Command         Easiest accident  Confirmation
     Delete (inbox)  out of reach      none
     Empty (bin)     out of reach      none
+
+    Harm was only looked for in the command with the first slip and 0 more.
+    Raise 'unnoticed' in the file to look further.
 
     """
   with_file(source, () => { expect run_command("ann.keys") == CommandResult { stdout } })
@@ -594,6 +609,9 @@ test "a safe set whose commands are kept exits with 0" with scenarios {
 
     Command         Easiest accident  Confirmation
     Delete (inbox)  out of reach      none
+
+    Harm was only looked for in the command with the first slip and 1 more.
+    Raise 'unnoticed' in the file to look further.
 
     """
   with_file("{home_row}command Star: a\nkeep\ncommand Delete: j\nharmful\nkeep\n", () => {
@@ -1138,5 +1156,48 @@ test "a command from one accident may move to mend another, if nothing else help
     """
   with_file(source, () => {
     expect run_command("ann.keys") == CommandResult { exit_code: 1, stdout }
+  })
+}
+
+test "an all-clear says how far it looked" with scenarios {
+  source = """
+    row 0 a gap s gap d
+    slip drop 1
+    mode inbox
+    command Open: a
+      then letter
+    command Bin: s
+      then bin
+    mode letter
+    command Reply: s
+      then reply
+    mode reply
+    command Save draft: d
+    mode bin
+    command Empty: d
+      harmful
+    """
+  stdout = """
+    No accident is too easy (scoring less than 2).
+
+    Command      Easiest accident  Confirmation
+    Empty (bin)  out of reach      none
+
+    Harm was only looked for in the command with the first slip and 1 more.
+    Raise 'unnoticed' in the file to look further.
+
+    """
+  with_file(source, () => { expect run_command("ann.keys") == CommandResult { stdout } })
+}
+
+test "the mended example's all-clear points to the setting that fails it" with scenarios {
+  mended = example.utf8_lossy().replace("yes d", "yes 0").replace("Reply: enter", "Reply: m")
+  with_file(mended, () => {
+    run = run_command("ann.keys")
+    expect run.exit_code == 0
+    expect run.stdout.ends_with("1 more.\nRaise 'unnoticed' in the file to look further.\n")
+
+    write_file("further.keys", mended.replace("unnoticed 1", "unnoticed 2"))
+    expect run_command("further.keys").exit_code == 1
   })
 }
