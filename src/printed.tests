@@ -83,5 +83,12 @@ pub fn check_report(world: World, report: Str) -> Bool {
   easy = expected.count(each => each.1 < safe_score(world))
   expect report.starts_with(if easy == 0 { "No accident" } else { "{easy} accident" })
   expect report.count("NO PROTECTION") == weak_count(world)
-  easy == 0 and weak_count(world) == 0
+
+  is_all_clear = easy == 0 and weak_count(world) == 0
+  limit =
+    "\n\nHarm was only looked for in the command with the first slip and {world.unnoticed} more."
+  expect report.ends_with("{limit}\nRaise 'unnoticed' in the file to look further.\n")
+    == is_all_clear
+  expect report.contains(limit) == is_all_clear
+  is_all_clear
 }
