@@ -34,7 +34,9 @@ exit code is 0 for an all-clear, 1 if an accident is too easy or a confirmation 
 - **Any slip that the file gives no cost, such as one finger hitting two keys.** With no
   `slip brush` line, a set can pass with its yes right beside the key that asks.
 - **Harm that comes more than `unnoticed` commands after the first slip.** By default, only the
-  command with that slip and the next one are followed.
+  command with that slip and the next one are followed. Every all-clear ends by giving this limit.
+  Do try a higher one: with its advice followed, the mail example passes, but fails with
+  `unnoticed 2`.
 - **A doubled "next" that gets the wrong letter deleted.** What a command acts on isn't followed.
   To have a doubled "next" reported, mark that command as `harmful`.
 

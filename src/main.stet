@@ -46,11 +46,13 @@ fn main() -> u8 {
 
   accidents = find_accidents(definition)
   is_all_clear = report.is_all_clear(definition, accidents)
-  var output = report.findings(definition, accidents, options.top)
-  if not is_all_clear {
-    output += "\n{report.advice(definition, make_plan(definition, accidents, options.top))}"
+  ending = if is_all_clear {
+    report.search_limit(definition)
+  } else {
+    report.advice(definition, make_plan(definition, accidents, options.top))
   }
 
+  output = "{report.findings(definition, accidents, options.top)}\n{ending}"
   io.write_stdout(output) catch e {
     return complain(:output_lost, "the report is incomplete: {e}")
   }

@@ -173,6 +173,12 @@ pub fn findings(definition: Definition, accidents: [Accident], top: Size) -> Tex
   paragraphs.join("\n")
 }
 
+// An all-clear ends with this, since harm that comes any later isn't looked for.
+pub fn search_limit(definition: Definition) -> Text {
+  "Harm was only looked for in the command with the first slip and {definition.unnoticed} more.\n"
+    + "Raise 'unnoticed' in the file to look further.\n"
+}
+
 // The line as it should read in the definition file.
 fn new_line(definition: Definition, change: Change) -> Text {
   keys = definition.keyboard.spell(change.keys)
