@@ -1201,3 +1201,45 @@ test "the mended example's all-clear points to the setting that fails it" with s
     expect run_command("further.keys").exit_code == 1
   })
 }
+
+test "the advice points to --top, if kept commands use it up" with scenarios {
+  source = """
+    row 0 a s d f g h j
+    slip neighbor 3
+    unnoticed 0
+    mode inbox
+    command Star: a
+      keep
+    command Delete: s
+      harmful
+      keep
+    mode bin
+    command Restore: a
+    command Empty: s
+      harmful
+    """
+  stdout = """
+    2 accidents are too easy (scoring less than 4).
+
+    Command         Easiest accident  Confirmation
+    Delete (inbox)  score 3, 1 slip   none
+    Empty (bin)     score 3, 1 slip   none
+
+    EASIEST ACCIDENTS (1 of 2)
+
+    1. Delete (inbox): score 3, too easy
+       Intended: Star (inbox)
+       Meant  Pressed  Slip      Cost  The computer
+       a      s        neighbor     3  runs Delete (inbox)
+
+    SUGGESTED KEYS
+
+    Star (inbox) is marked 'keep', so no other keys were tried for it.
+    Delete (inbox) is marked 'keep', so no other keys were tried for it.
+    To try keys for the accidents that aren't shown, use --top 2.
+
+    """
+  with_file(source, () => {
+    expect run_command("ann.keys --top 1") == CommandResult { exit_code: 1, stdout }
+  })
+}
