@@ -135,6 +135,15 @@ fn check_giving_up(take definition: Definition, top: Size) {
 
   count = if top == 0 and printed.contains("No keys were tried") { 0 } else { max(top, 1) }
   risks = too_easy(definition).map((hazard, score) => (hazard, score))
+
+  // It owns up to any too-easy accident that it didn't try, and gives the least --top that would.
+  expect printed.contains("--top") == (top < risks.size)
+  if 0 < top < risks.size {
+    expect printed.ends_with(
+      "\nTo try keys for the accidents that aren't shown, use --top {risks.size}.\n"
+    )
+  }
+
   for id in involved_as_printed(definition, count) {
     for (changed, after) in allowed_changes(definition, id) {
       expect weak_yes_count(changed, id) == weak_yes_count(definition, id)
