@@ -10,7 +10,8 @@ accidents, and suggests safer keys. It reads one file, and changes nothing.
 
 `--top` is how many accidents it shows and tries to mend (10 by default). With `--top 0` it only
 tries to mend the confirmations. When it says that no change "helps with what's shown", that speaks
-only for the weak confirmations, and the listed accidents that are too easy.
+only for the weak confirmations, and the listed accidents that are too easy. If it suggests nothing,
+and some that are too easy aren't listed, it ends with the `--top` that would try them all.
 
 Here are an accident and a suggestion from the first report:
 

@@ -250,8 +250,12 @@ fn why_nothing_is_suggested(plan: Plan) -> Text {
     }
   }
 
-  if plan.top == 0 and plan.too_easy_count() > 0 {
-    text += "No keys were tried for the accidents, because --top 0 shows none.\n"
+  if plan.top < plan.too_easy_count() {
+    text += if plan.top == 0 {
+      "No keys were tried for the accidents, because --top 0 shows none.\n"
+    } else {
+      "To try keys for the accidents that aren't shown, use --top {plan.too_easy_count()}.\n"
+    }
   }
 
   text
