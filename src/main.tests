@@ -1243,3 +1243,54 @@ test "the advice points to --top, if kept commands use it up" with scenarios {
     expect run_command("ann.keys --top 1") == CommandResult { exit_code: 1, stdout }
   })
 }
+
+test "one change that mends every accident is preferred to two" with scenarios {
+  source = """
+    row 0 a s d f g h j k l
+    slip neighbor 3
+    mode inbox
+    command Delete: d
+      harmful
+    command Send: f
+      harmful
+    command Star: s
+    """
+  stdout = """
+    3 accidents are too easy (scoring less than 4).
+
+    Command         Easiest accident  Confirmation
+    Delete (inbox)  score 3, 1 slip   none
+    Send (inbox)    score 3, 1 slip   none
+
+    EASIEST ACCIDENTS (3 of 3)
+
+    1. Send (inbox): score 3, too easy
+       Intended: Delete (inbox)
+       Meant  Pressed  Slip      Cost  The computer
+       d      f        neighbor     3  runs Send (inbox)
+
+    2. Delete (inbox): score 3, too easy
+       Intended: Send (inbox)
+       Meant  Pressed  Slip      Cost  The computer
+       f      d        neighbor     3  runs Delete (inbox)
+
+    3. Delete (inbox): score 3, too easy
+       Intended: Star (inbox)
+       Meant  Pressed  Slip      Cost  The computer
+       s      d        neighbor     3  runs Delete (inbox)
+
+    SUGGESTED KEYS
+
+    1. Delete (inbox): use 'l' in place of 'd'
+       It's harder to slip from Delete (inbox) into an unwanted Send (inbox).
+       Accidents that are too easy: 3 before, 0 after.
+       Change line 4 to: command Delete: l
+
+    Make the changes in order, as each counts on those before it. Then:
+    No accident is too easy (scoring less than 4).
+
+    """
+  with_file(source, () => {
+    expect run_command("ann.keys") == CommandResult { exit_code: 1, stdout }
+  })
+}
