@@ -3,6 +3,7 @@ import ./machine { State, press }
 import ./parse { parse }
 import ./samples { define, plan_for }
 import ./search { find_accidents }
+import ./suggest { Reason }
 import ./worlds { World }
 
 // The scores of the accidents that are too easy, by their first intent's position and their harm.
@@ -174,6 +175,62 @@ test "with every command kept, the advice names just those in what's printed" {
   printed = advice(definition, plan_for(definition, top))
   expect definition.command_ids().filter(id => printed.contains(definition.title(id)))
     == involved_as_printed(definition, top)
+}
+
+// How a change ranks as far as "mends the most", by a whole new search, or none if it doesn't do
+// what it's for or makes something worse. Every key of a random set is one like esc.
+fn rank_of(
+  change: Change,
+  reason: Reason,
+  before: Definition,
+  original: Definition,
+) -> (Bool, Bool, Int)? {
+  changed = try apply(before, change)
+  if all_intents(original).any(habit => does_harm(habit, changed)) { return none }
+
+  (risks, after) = (too_easy(before), too_easy(changed))
+  (does_help, is_partial) = match reason {
+    :weak_yes(site) => (weakness_at(changed, site) is none, false)
+    :accident(hazard) => {
+      key = (Int(hazard.intent), hazard.harm)
+      (after.get(key) != risks.get(key), after.has(key))
+    }
+  }
+
+  if not does_help or not is_no_worse(after, risks) { return none }
+  adds_press = change.keys.size > binding_at(before, change.site).keys.size
+  (is_partial, adds_press, after.values().sum(score => changed.safe - score))
+}
+
+// The bindings that were open to change for this reason, at the least.
+fn sites_for(suggestion: Suggestion, original: Definition) -> List<Site> {
+  :accident(hazard) = suggestion.reason else return [suggestion.change.site]
+  intent = all_intents(original)[hazard.intent]
+  accidents = find_accidents(original)
+  accident = accidents.first_where(each => each.intents[0] == intent and each.harm == hazard.harm)
+    else panic("it's for an accident that's listed")
+  printed = describe_accident(original, accident)
+  all_sites(original).filter(site => printed.contains(original.title(site.command)))
+}
+
+test "of the changes that are otherwise as good, each suggestion leaves the least shortfall" {
+  set_time_limit(120s)
+  seed = each(0..120)
+  world = if seed < 60 { World.roomy(seed) } else { World(seed, 4, has_brushes: seed % 2 == 0) }
+  original = parse(world.source())
+  var before = original, changed_sites = Set<Site>()
+  for suggestion in plan_for(original, 2).suggestions {
+    ranks = sites_for(suggestion, original)
+      .filter(site => not changed_sites.has(site))
+      .flat_map(site => changes_at(before, site))
+      .filter_map(change => rank_of(change, suggestion.reason, before, original))
+    chosen = rank_of(suggestion.change, suggestion.reason, before, original)
+      else panic("a suggestion helps, and makes nothing worse")
+    expect ranks.all(rank => chosen <= rank)
+
+    before = apply(before, suggestion.change) else panic("a suggestion is allowed")
+    changed_sites.add(suggestion.change.site)
+  }
 }
 
 test "the advice says when it leaves accidents, and when it has nothing to offer" {

@@ -138,6 +138,28 @@ pub fn World.crowded(seed: Int) -> World {
   }
 }
 
+// One mode of one-key commands on a row with room to spare, so that most changes are allowed, and
+// one can mend the accidents of several harms.
+pub fn World.roomy(seed: Int) -> World {
+  var rng = random.new(seed), keys = List.filled_by(5, key => Int(key))
+  rng.shuffle(edit keys)
+  World {
+    key_count: 10,
+    rows: [Row { indent: 0, cells: List.filled_by(10, key => Cell { key, width: 2 }) }],
+    slips: Map.of(keys, key => ("neighbor k{key}", 1 + rng.below(3))),
+    safe: none,
+    unnoticed: 0,
+    strays: ["restart"],
+    shortcuts: List.filled_by(4, at => Shortcut {
+      mode: 0,
+      keys: [keys[at]],
+      is_harmful: at == 0 or rng.below(2) == 0,
+      then: 0,
+      question: none,
+    }),
+  }
+}
+
 // The same set, with about half of its commands kept.
 pub fn World.with_some_kept(self, seed: Int) -> World {
   var rng = random.new(seed), world = self
