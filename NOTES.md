@@ -81,3 +81,5 @@ None.
   letter or a digit, and last the key that's farthest from anything destructive. A destructive key
   moves as far as it can from every key in use. `keep` only takes changes out of this order: a kept
   command's keys and accidents still count in ranking the rest.
+- The change that mends the most is the one that leaves the least shortfall below `safe`, summed
+  over every accident in the set that's too easy, whether it's shown or not.

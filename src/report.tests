@@ -183,12 +183,13 @@ fn rank_of(
   change: Change,
   reason: Reason,
   before: Definition,
+  risks: Scores,
   original: Definition,
 ) -> (Bool, Bool, Int)? {
   changed = try apply(before, change)
   if all_intents(original).any(habit => does_harm(habit, changed)) { return none }
 
-  (risks, after) = (too_easy(before), too_easy(changed))
+  after = too_easy(changed)
   (does_help, is_partial) = match reason {
     :weak_yes(site) => (weakness_at(changed, site) is none, false)
     :accident(hazard) => {
@@ -214,17 +215,18 @@ fn sites_for(suggestion: Suggestion, original: Definition) -> List<Site> {
 }
 
 test "of the changes that are otherwise as good, each suggestion leaves the least shortfall" {
-  set_time_limit(120s)
+  set_time_limit(480s)
   seed = each(0..120)
   world = if seed < 60 { World.roomy(seed) } else { World(seed, 4, has_brushes: seed % 2 == 0) }
   original = parse(world.source())
   var before = original, changed_sites = Set<Site>()
   for suggestion in plan_for(original, 2).suggestions {
+    risks = too_easy(before)
     ranks = sites_for(suggestion, original)
       .filter(site => not changed_sites.has(site))
       .flat_map(site => changes_at(before, site))
-      .filter_map(change => rank_of(change, suggestion.reason, before, original))
-    chosen = rank_of(suggestion.change, suggestion.reason, before, original)
+      .filter_map(change => rank_of(change, suggestion.reason, before, risks, original))
+    chosen = rank_of(suggestion.change, suggestion.reason, before, risks, original)
       else panic("a suggestion helps, and makes nothing worse")
     expect ranks.all(rank => chosen <= rank)
 

@@ -12,10 +12,8 @@ import ./habits { makes_a_habit_harmful, spares_habits }
 import ./intents { all_intents, intent_at }
 import ./keyboard { Keyboard, KeyId }
 import ./protection { has_protection }
-import ./search { IntentId, Route, Search }
-import ./ways { can_happen }
-
-pub data Hazard { intent: IntentId, harm: CommandId }
+import ./search { Hazard, IntentId, Route, Search }
+import ./stakes { Stakes }
 
 // The accidents that are too easy.
 type Risks = Map<Hazard, Route>
@@ -23,11 +21,6 @@ type Risks = Map<Hazard, Route>
 pub type Reason = weak_yes(Site) | accident(Hazard)
 
 pub data Suggestion { change: Change, reason: Reason, too_easy_before: Int, too_easy_after: Int }
-
-spec fn Hazard.can_happen(self, definition: Definition, for_at_most: Int) -> Bool {
-  intent_at(definition, @intent) is some(first)
-    and can_happen(definition, first, @harm, for_at_most)
-}
 
 // Each accident that's too easy afterward was at least as easy before.
 pub spec fn is_no_riskier(after: Definition, before: Definition) -> Bool {
@@ -80,6 +73,7 @@ pub type Plan {
   pub readonly suggestions: List<Suggestion> = [],
   pub readonly involved: Set<CommandId> = Set(),  // In what it set out to mend, kept or not.
   risks: Risks,
+  stakes: Stakes,  // Of `risks`.
 }
   claim after_following(@original, @suggestions) is some(changed)
     and identical(changed, @definition)
@@ -166,40 +160,29 @@ fn Plan.risks_if_no_worse(self, changed: Definition, intents: [IntentId]) -> Ris
   risks
 }
 
-// The intents that a change is most likely to help or hurt. Searching from these alone is enough
-// to rank the candidates, and only the best then need the whole search.
-fn Plan.intents_at_stake(self, reason: Reason, sites: [Site]) -> List<IntentId> {
-  harm = match reason {
-    :weak_yes(site) => site.command
-    :accident(hazard) => hazard.harm
-  }
-
-  var intents = Set<IntentId>()
-  for id, intent in all_intents(@definition) {
-    if sites.any(site => site.command == intent.command) { intents.add(id) }
-  }
-
-  for hazard, _ in @risks {
-    if hazard.harm == harm { intents.add(hazard.intent) }
-  }
-
-  intents.keys()
+// How far below the safe score these accidents are, in all. Those that aren't risks add nothing.
+fn shortfall(risks: Risks, hazards: [Hazard], safe: Int) -> i128 {
+  hazards.filter_map(hazard => score_in(risks, hazard)).sum(score => i128(safe - score))
 }
 
-// The fields after `change` are in order of how much they matter.
 type Candidate {
   change: Change,
+  disturbed: List<Hazard>,    // The only risks that it could mend.
+  is_measured: Bool = false,  // Until it is, `mended` supposes that it ends all of those.
+
+  // The rest are in order of how much they matter.
   is_partial: Bool,  // The accident gets harder, but is still too easy.
   adds_press: Bool,
-  is_named: Bool,    // The key is one like esc, which may already mean something to the person.
-  shortfall: i128,   // How far below the safe score the accidents at stake are, in all.
-  moves_harm: Bool,  // It makes a key destructive, which an old habit may still reach for.
-  is_symbol: Bool,   // Letters and digits are easier to remember.
-  clearance: F64,    // How far the key is from the nearest that it should avoid.
+  is_named: Bool,      // The key is one like esc, which may already mean something to the person.
+  mended: i128,        // How much it takes off the shortfall of all the risks.
+  moves_harm: Bool,    // It makes a key destructive, which an old habit may still reach for.
+  is_symbol: Bool,     // Letters and digits are easier to remember.
+  clearance: F64,      // How far the key is from the nearest that it should avoid.
+  position: Size = 0,  // Among those tried, which settles a tie.
 }
 
-fn Candidate.rank(self) -> (Bool, Bool, Bool, i128, Bool, Bool, F64) {
-  (@is_partial, @adds_press, @is_named, @shortfall, @moves_harm, @is_symbol, -@clearance)
+fn Candidate.rank(self) -> (Bool, Bool, Bool, i128, Bool, Bool, F64, Size) {
+  (@is_partial, @adds_press, @is_named, -@mended, @moves_harm, @is_symbol, -@clearance, @position)
 }
 
 fn clearance(keyboard: Keyboard, key: KeyId, avoided: Set<KeyId>) -> F64 {
@@ -208,42 +191,37 @@ fn clearance(keyboard: Keyboard, key: KeyId, avoided: Set<KeyId>) -> F64 {
   nearest
 }
 
-// Returns none for a change that isn't allowed, doesn't help, or hurts one of `intents`.
-fn Plan.assess(
-  self,
-  change: Change,
-  reason: Reason,
-  intents: [IntentId],
-  avoided: Set<KeyId>,
-) -> Candidate? {
+// Returns none for a change that isn't allowed, doesn't help, or is seen to hurt.
+fn Plan.assess(self, change: Change, reason: Reason, avoided: Set<KeyId>) -> Candidate? {
   changed = try apply(@definition, change)
   if reason is :weak_yes(site) and weakness_at(changed, site) is not none { return none }
 
-  // Most changes don't help, and a search from one intent is enough to see that.
+  disturbed = @stakes.disturbed(changed, change.site.command).keys()
+
+  // Most changes don't help, and it takes a search from one intent at most to see that.
   var is_partial = false
   if reason is :accident(hazard) {
+    if not disturbed.has(hazard) { return none }
     own_risks = try @risks_if_no_worse(changed, [hazard.intent])
     if score_in(own_risks, hazard) == score_in(@risks, hazard) { return none }
     is_partial = own_risks.has(hazard)
   }
 
-  risks = try @risks_if_no_worse(changed, intents)
   name = changed.keyboard.name(change.new_key).char_list()
   Candidate {
     change,
+    disturbed,
     is_partial,
     adds_press: change.keys.size > binding_at(@definition, change.site).keys.size,
     is_named: name.size > 1,
-    shortfall: risks.map((_, route) => i128(changed.safe - route.effort.score)).sum(),
+    mended: shortfall(@risks, disturbed, changed.safe),
     moves_harm: is_destructive(changed, change.site),
     is_symbol: not name.all(c => unicode.is_letter(c) or unicode.is_digit(c)),
     clearance: clearance(changed.keyboard, change.new_key, avoided),
   }
 }
 
-// The best comes first.
 fn Plan.candidates(self, reason: Reason, sites: [Site]) -> List<Candidate> {
-  intents = @intents_at_stake(reason, sites)
   var candidates = List<Candidate>()
   for site in sites {
     // Changing each line at most once keeps the suggestions easy to follow, and makes them end.
@@ -251,12 +229,46 @@ fn Plan.candidates(self, reason: Reason, sites: [Site]) -> List<Candidate> {
 
     avoided = keys_to_avoid(@definition, site)
     changes = changes_at(@definition, site)
-    assessed = parallel.map(changes, change => @assess(change, reason, intents, avoided))
+    assessed = parallel.map(changes, change => @assess(change, reason, avoided))
     candidates.append(assessed.filter_map(candidate => candidate))
   }
 
-  candidates.sort_by(candidate => candidate.rank())
+  for at, edit candidate in candidates { candidate.position = at }
   candidates
+}
+
+// Finds how much a change really mends, or returns none if that shows it to make something worse.
+fn Plan.measure(self, candidate: Candidate) -> Candidate? {
+  if candidate.is_measured { return candidate }
+
+  changed = apply(@definition, candidate.change) else panic("a candidate's change is allowed")
+
+  // The changed command's own intents are the likeliest to get worse, so they go first.
+  var intents = Set<IntentId>()
+  for id, intent in all_intents(changed) {
+    if intent.command == candidate.change.site.command { intents.add(id) }
+  }
+
+  intents.extend(candidate.disturbed.map(hazard => hazard.intent))
+  risks = try @risks_if_no_worse(changed, intents.keys())
+  left = shortfall(risks, candidate.disturbed, changed.safe)
+  Candidate { ..candidate, is_measured: true, mended: candidate.mended - left }
+}
+
+// This only sets how the work is shared among the cores.
+const measured_at_once = 4
+
+// Takes out the best candidate. Measuring one is slow, and can only lower its rank, so most are
+// never measured.
+fn Plan.take_best(self, edit candidates: List<Candidate>) -> Change? {
+  loop {
+    candidates.sort_by(candidate => candidate.rank())
+    if (try candidates.first()).is_measured { return candidates.remove(0).change }
+
+    leaders = parallel.map(candidates.first_items(measured_at_once), each => @measure(each))
+    candidates.remove_range(0, leaders.size)
+    candidates.append(leaders.filter_map(candidate => candidate))
+  }
 }
 
 fn every_intent(definition: Definition) -> List<IntentId> {
@@ -272,8 +284,8 @@ fn Plan.improve(edit self, reason: Reason, sites: [Site]) -> Bool {
   claim identical(@original, old @original)
 
   @involved.extend(sites.map(site => site.command))
-  for candidate in @candidates(reason, sites) {
-    change = candidate.change
+  var candidates = @candidates(reason, sites)
+  while @take_best(edit candidates) is some(change) {
     changed = apply(@definition, change) else panic("a candidate's change is allowed")
     if makes_a_habit_harmful(changed, @original) { continue }
     risks = @risks_if_no_worse(changed, every_intent(changed)) else continue
@@ -286,6 +298,7 @@ fn Plan.improve(edit self, reason: Reason, sites: [Site]) -> Bool {
       too_easy_after: risks.size,
     })
 
+    @stakes = Stakes(changed, risks)
     @definition = changed
     @risks = risks
     return true
@@ -334,7 +347,15 @@ fn risks_of(definition: Definition) -> Risks {
 pub fn make_plan(definition: Definition, accidents: [Accident], top: Size) -> Plan {
   claim identical(result.original, definition)
 
-  var plan = Plan { original: definition, definition, top, risks: risks_of(definition) }
+  risks = risks_of(definition)
+  var plan = Plan {
+    original: definition,
+    definition,
+    top,
+    risks,
+    stakes: Stakes(definition, risks),
+  }
+
   for site in all_sites(definition) {
     if weakness_at(plan.definition, site) is none or plan.improve(:weak_yes(site), [site]) {
       continue
@@ -348,7 +369,9 @@ pub fn make_plan(definition: Definition, accidents: [Accident], top: Size) -> Pl
   for accident in shown { plan.mend(accident, sites_in(definition, accident)) }
   if plan.suggestions.is_empty() {
     // A command's new keys may also catch the stray presses of an accident that it isn't in.
-    sites = plan.involved.keys().flat_map(command => sites_of(definition, command))
+    sites = plan.involved.keys()
+      .filter(command => not definition.commands[command].is_kept)
+      .flat_map(command => sites_of(definition, command))
     for accident in shown { plan.mend(accident, sites) }
   }
 

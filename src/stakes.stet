@@ -1,0 +1,65 @@
+// Which accidents a change of keys could mend. One can only get harder if the changed command is
+// meant in it, or if the computer now takes one of its presses differently. That leaves out most of
+// a large set's accidents, and is far quicker to find out than their new scores.
+import ./definition { CommandId, Definition }
+import ./intents { all_intents }
+import ./keyboard { KeyId }
+import ./machine { Response, State, press }
+import ./protection { goes_toward_yes }
+import ./search { Hazard, Route }
+
+// All that a press has to do with an accident: what the computer does, and whether a spare is free.
+data Outcome { response: Response, is_toward_yes: Bool }
+
+fn outcome_of(definition: Definition, state: State, key: KeyId) -> Outcome {
+  Outcome {
+    response: press(definition, state, key),
+    is_toward_yes: goes_toward_yes(definition, state, key),
+  }
+}
+
+data Stake { outcome: Outcome, hazards: List<Hazard> = [] }
+
+// Some accidents, by each command that's meant in their routes and each press that's made.
+pub type Stakes {
+  by_command: Map<CommandId, List<Hazard>> = Map(),
+  by_press: Map<(State, KeyId), Stake> = Map(),
+}
+
+pub fn Stakes.new(definition: Definition, routes: Map<Hazard, Route>) -> Stakes {
+  intents = all_intents(definition)
+  var stakes = Stakes {}
+  for hazard, route in routes {
+    for id in route.intents {
+      stakes.by_command.get_or_insert(intents[id].command, []).push(hazard)
+    }
+
+    var state = State { mode: intents[hazard.intent].from }
+    for key in route.moves.filter_map(move => move.pressed()) {
+      made = (copy state, key)
+      edit stake = stakes.by_press.get_or_insert_by(made, () => Stake {
+        outcome: outcome_of(definition, state, key),
+      })
+
+      stake.hazards.push(hazard)
+      state = stake.outcome.response.next
+    }
+  }
+
+  stakes
+}
+
+// The accidents whose routes may not go as they did, now that this command has changed.
+pub fn Stakes.disturbed(self, changed: Definition, command: CommandId) -> Set<Hazard> {
+  var hazards = Set<Hazard>()
+  if @by_command.get(command) is some(meaning) { hazards.extend(meaning) }
+
+  mode = changed.commands[command].mode
+  for (state, key), stake in @by_press {
+    if state.mode == mode and outcome_of(changed, state, key) != stake.outcome {
+      hazards.extend(stake.hazards)
+    }
+  }
+
+  hazards
+}
