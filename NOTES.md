@@ -25,8 +25,9 @@ None.
     a harmful command that wasn't meant.
 
 ## Other rules
-- A confirmation that's no protection adds nothing to a score. Once the person has slipped, a
-  doubled press that goes toward a yes costs 0, even if their file gives no doubled presses.
+- Once the person has slipped, a doubled press that goes toward a yes costs 0, even if their file
+  gives no doubled presses. A brush into a yes costs what its line gives, even if that brush is what
+  makes the confirmation no protection.
 - A doubled press can answer a confirmation if a spare press can be the last of a yes (`y y`,
   `a y y`), or if spare presses turn a no into a yes (`d` asks, `yes d enter`, `no enter`). An
   accident still has to account for the yes's other keys. A doubled press that only says no doesn't
