@@ -1,6 +1,6 @@
 #!/bin/sh
 # Checks a set of 500 commands in 10 modes, which is far more than one person would learn,
-# without brushes, with them, and with every other command kept.
+# without brushes, with them, with every other command kept, and with all of them kept.
 set -eu
 
 {
@@ -42,3 +42,13 @@ moved='^[0-9]*\. c[0-9]*[02468] .* in place of '
 grep -q "$moved" large.out
 if grep "$moved" kept.out; then exit 1; fi
 test "$(sed '/^SUGGESTED KEYS/q' kept.out)" = "$(sed '/^SUGGESTED KEYS/q' large.out)"
+
+# Nothing can move, so the advice points to a --top in the thousands, which has to work as printed.
+awk '{ print } /^command / { print "keep" }' large.keys > fixed.keys
+top=$("$PROGRAM" fixed.keys | sed -n '$s/^To try keys .* use --top \(.*\)\.$/\1/p')
+test "$top" -gt 1000
+code=0
+"$PROGRAM" fixed.keys --top "$top" > fixed.out || code=$?
+test "$code" = 1
+test "$(grep -c ', too easy$' fixed.out)" = "$top"
+if grep -e --top fixed.out; then exit 1; fi
