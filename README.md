@@ -148,7 +148,9 @@ no or within a longer yes, is only an accident.
 | All in one mode, of two keys each | 25 seconds | 75 seconds |
 
 The time grows quickly with `unnoticed`, and with how many slips fit under `safe`. With
-`slip brush 1`, the first set takes 30 seconds.
+`slip brush 1`, the first set takes 30 seconds. Where it finds nothing to suggest, it tries more
+changes first, and that time grows with `--top`. A slow or busy machine may take two or three times
+as long as these.
 
 ## How far to trust it
 
@@ -206,8 +208,12 @@ exactly what counts, following [NOTES.md](NOTES.md).
   before the change, and that the printed lines and counts are right. Tests follow the printed
   advice on 440 random sets, half with brushes and 120 with commands kept at random. On 600 more,
   120 with brushes and 100 with commands kept at random, when it says that no change helps, they try
-  every change to the commands involved that it doesn't name as kept, with `--top` from 0 to 2.
-  Changes are chosen one at a time, so may not be the fewest possible.
+  every change to the commands involved that it doesn't name as kept against all that's shown, with
+  `--top` from 0 to 2. They do the same on 420 crowded sets, with `--top 10`.
+- That the commands involved are those in the accidents as printed, on the 440 and on 400 more.
+- That of the changes that are otherwise as good, the one that mends the most is suggested. On 120
+  random sets, the others are each ranked by a whole new search. Changes are chosen one at a time,
+  so may not be the fewest possible.
 - That `keep` changes neither the exit code nor the report above SUGGESTED KEYS, on 60 random sets
   and one of 500 commands. On 100 more, keeping the commands that the advice leaves alone doesn't
   change its suggestions.
