@@ -24,13 +24,6 @@ pub data Effort { score: Int = 0, intents: Int = 0, slips: Int = 0 }
 
 pub Effort is Ordered
 
-pub data Hazard { intent: IntentId, harm: CommandId }
-
-pub spec fn Hazard.can_happen(self, definition: Definition, for_at_most: Int) -> Bool {
-  intent_at(definition, @intent) is some(first)
-    and can_happen(definition, first, @harm, for_at_most)
-}
-
 // The easiest way from one intent, the first of `intents`, to one harm.
 pub data Route { intents: List<IntentId>, moves: List<Move>, harm: CommandId, effort: Effort }
 

@@ -9,40 +9,19 @@ import ./changes {
 }
 import ./definition { CommandId, Definition, have_no_clash }
 import ./habits { makes_a_habit_harmful, spares_habits }
-import ./intents { all_intents, intent_at }
+import ./intents { all_intents }
 import ./keyboard { Keyboard, KeyId }
 import ./protection { has_protection }
-import ./search { Hazard, IntentId, Route, Search }
-import ./stakes { Stakes }
-
-// The accidents that are too easy.
-type Risks = Map<Hazard, Route>
+import ./risk_index { RiskIndex }
+import ./risks {
+  Hazard, Risks, account_for, are_real, every_intent, is_no_riskier, risks_if_no_worse, risks_of,
+  score_in, shortfall,
+}
+import ./search { IntentId }
 
 pub type Reason = weak_yes(Site) | accident(Hazard)
 
 pub data Suggestion { change: Change, reason: Reason, too_easy_before: Int, too_easy_after: Int }
-
-// Each accident that's too easy afterward was at least as easy before.
-pub spec fn is_no_riskier(after: Definition, before: Definition) -> Bool {
-  after.safe == before.safe and every hazard: Hazard {
-    every score: Int {
-      if score < after.safe and hazard.can_happen(after, score) { hazard.can_happen(before, score) }
-    }
-  }
-}
-
-spec fn are_real(risks: Risks, definition: Definition) -> Bool {
-  every hazard, route in risks { hazard.can_happen(definition, route.effort.score) }
-}
-
-// Whether the hazard is among the risks at its lowest score, if that's too easy.
-spec fn account_for(risks: Risks, definition: Definition, hazard: Hazard) -> Bool {
-  every score: Int {
-    if score < definition.safe and hazard.can_happen(definition, score) {
-      risks.get(hazard) is some(route) and route.effort.score <= score
-    }
-  }
-}
 
 // The definition after these changes are made in order, or none if one of them isn't allowed.
 pub spec fn after_following(original: Definition, suggestions: [Suggestion]) -> Definition? {
@@ -73,7 +52,7 @@ pub type Plan {
   pub readonly suggestions: List<Suggestion> = [],
   pub readonly involved: Set<CommandId> = Set(),  // In what it set out to mend, kept or not.
   risks: Risks,
-  stakes: Stakes,  // Of `risks`.
+  index: RiskIndex,  // Of `risks`.
 }
   claim after_following(@original, @suggestions) is some(changed)
     and identical(changed, @definition)
@@ -119,52 +98,6 @@ pub proof fn following_spares_habits(plan: Plan, count: Size) {
 
 pub fn Plan.too_easy_count(self) -> Int { @risks.size }
 
-fn hazard_of(route: Route) -> Hazard { Hazard { intent: route.intents[0], harm: route.harm } }
-
-fn score_in(risks: Risks, hazard: Hazard) -> Int? { risks.get(hazard)?.effort.score }
-
-// The risks from these intents once `changed` is in use, or none if one is new or has got easier.
-fn Plan.risks_if_no_worse(self, changed: Definition, intents: [IntentId]) -> Risks? {
-  claim if result is some(found) { are_real(found, changed) and are_real(found, @definition) }
-  claim every hazard: Hazard {
-    if result is some(found) and intents.has(hazard.intent) { account_for(found, changed, hazard) }
-  }
-
-  var search = Search(changed), risks = Risks()
-  spec fresh = search
-  for at, intent in intents {
-    invariant search.intents == fresh.intents and identical(search.definition, changed)
-    invariant are_real(risks, changed) and are_real(risks, @definition)
-    invariant every hazard: Hazard {
-      if intents[..at].has(hazard.intent) { account_for(risks, changed, hazard) }
-    }
-
-    routes = search.routes_from(intent, changed.safe)
-    for count, route in routes {
-      invariant are_real(risks, changed) and are_real(risks, @definition)
-      invariant every hazard: Hazard {
-        if intents[..at].has(hazard.intent)
-            or (hazard.intent == intent
-              and any earlier in routes[..count] { earlier.harm == hazard.harm }) {
-          account_for(risks, changed, hazard)
-        }
-      }
-
-      hazard = hazard_of(route)
-      before = try score_in(@risks, hazard)
-      if route.effort.score < before { return none }
-      risks[hazard] = route
-    }
-  }
-
-  risks
-}
-
-// How far below the safe score these accidents are, in all. Those that aren't risks add nothing.
-fn shortfall(risks: Risks, hazards: [Hazard], safe: Int) -> i128 {
-  hazards.filter_map(hazard => score_in(risks, hazard)).sum(score => i128(safe - score))
-}
-
 type Candidate {
   change: Change,
   disturbed: List<Hazard>,    // The only risks that it could mend.
@@ -196,13 +129,13 @@ fn Plan.assess(self, change: Change, reason: Reason, avoided: Set<KeyId>) -> Can
   changed = try apply(@definition, change)
   if reason is :weak_yes(site) and weakness_at(changed, site) is not none { return none }
 
-  disturbed = @stakes.disturbed(changed, change.site.command).keys()
+  disturbed = @index.disturbed(changed, change.site.command).keys()
 
   // Most changes don't help, and it takes a search from one intent at most to see that.
   var is_partial = false
   if reason is :accident(hazard) {
     if not disturbed.has(hazard) { return none }
-    own_risks = try @risks_if_no_worse(changed, [hazard.intent])
+    own_risks = try risks_if_no_worse(@risks, changed, [hazard.intent])
     if score_in(own_risks, hazard) == score_in(@risks, hazard) { return none }
     is_partial = own_risks.has(hazard)
   }
@@ -250,7 +183,7 @@ fn Plan.measure(self, candidate: Candidate) -> Candidate? {
   }
 
   intents.extend(candidate.disturbed.map(hazard => hazard.intent))
-  risks = try @risks_if_no_worse(changed, intents.keys())
+  risks = try risks_if_no_worse(@risks, changed, intents.keys())
   left = shortfall(risks, candidate.disturbed, changed.safe)
   Candidate { ..candidate, is_measured: true, mended: candidate.mended - left }
 }
@@ -271,14 +204,6 @@ fn Plan.take_best(self, edit candidates: List<Candidate>) -> Change? {
   }
 }
 
-fn every_intent(definition: Definition) -> List<IntentId> {
-  claim every id: IntentId {
-    if intent_at(definition, id) is not none { result.has(id) }
-  }
-
-  List.filled_by(all_intents(definition).size, id => IntentId(id))
-}
-
 // Makes the best change at one of these sites. Returns false if none helps.
 fn Plan.improve(edit self, reason: Reason, sites: [Site]) -> Bool {
   claim identical(@original, old @original)
@@ -288,7 +213,7 @@ fn Plan.improve(edit self, reason: Reason, sites: [Site]) -> Bool {
   while @take_best(edit candidates) is some(change) {
     changed = apply(@definition, change) else panic("a candidate's change is allowed")
     if makes_a_habit_harmful(changed, @original) { continue }
-    risks = @risks_if_no_worse(changed, every_intent(changed)) else continue
+    risks = risks_if_no_worse(@risks, changed, every_intent(changed)) else continue
     prove every hazard: Hazard { account_for(risks, changed, hazard) }
     prove is_no_riskier(changed, @definition)
     @suggestions.push(Suggestion {
@@ -298,7 +223,7 @@ fn Plan.improve(edit self, reason: Reason, sites: [Site]) -> Bool {
       too_easy_after: risks.size,
     })
 
-    @stakes = Stakes(changed, risks)
+    @index = RiskIndex(changed, risks)
     @definition = changed
     @risks = risks
     return true
@@ -311,8 +236,7 @@ fn Plan.improve(edit self, reason: Reason, sites: [Site]) -> Bool {
 fn Plan.mend(edit self, accident: Accident, sites: [Site]) {
   claim identical(@original, old @original)
 
-  intent = all_intents(@original).find(accident.intents[0]) else panic("it's this set's accident")
-  hazard = Hazard { intent, harm: accident.harm }
+  hazard = Hazard.of_accident(@original, accident)
 
   // Closing one route may leave another to the same harm.
   while @risks.has(hazard) {
@@ -331,17 +255,6 @@ fn sites_in(definition: Definition, accident: Accident) -> List<Site> {
   commands.keys().flat_map(command => sites_of(definition, command))
 }
 
-fn risks_of(definition: Definition) -> Risks {
-  claim are_real(result, definition)
-  claim every hazard: Hazard { account_for(result, definition, hazard) }
-
-  search = Search(definition)
-  routes = search.all_routes(definition.safe)
-  risks = Map.of(routes, route => (hazard_of(route), route))
-  prove every route in routes { risks.get(hazard_of(route)) == route }
-  risks
-}
-
 // Mends the weak confirmations, and then those of the first `top` accidents that are too easy.
 // `accidents` are the report's own, since another search might settle a tie with other commands.
 pub fn make_plan(definition: Definition, accidents: [Accident], top: Size) -> Plan {
@@ -353,7 +266,7 @@ pub fn make_plan(definition: Definition, accidents: [Accident], top: Size) -> Pl
     definition,
     top,
     risks,
-    stakes: Stakes(definition, risks),
+    index: RiskIndex(definition, risks),
   }
 
   for site in all_sites(definition) {

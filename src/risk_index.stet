@@ -6,7 +6,7 @@ import ./intents { all_intents }
 import ./keyboard { KeyId }
 import ./machine { Response, State, press }
 import ./protection { goes_toward_yes }
-import ./search { Hazard, Route }
+import ./risks { Hazard, Risks }
 
 // All that a press has to do with an accident: what the computer does, and whether a spare is free.
 data Outcome { response: Response, is_toward_yes: Bool }
@@ -18,46 +18,47 @@ fn outcome_of(definition: Definition, state: State, key: KeyId) -> Outcome {
   }
 }
 
-data Stake { outcome: Outcome, hazards: List<Hazard> = [] }
+// A press's outcome with the present keys, and the risks whose routes make that press.
+data PressEntry { outcome: Outcome, hazards: List<Hazard> = [] }
 
-// Some accidents, by each command that's meant in their routes and each press that's made.
-pub type Stakes {
+// The risks, by each command that's meant in their routes and each press that's made.
+pub type RiskIndex {
   by_command: Map<CommandId, List<Hazard>> = Map(),
-  by_press: Map<(State, KeyId), Stake> = Map(),
+  by_press: Map<(State, KeyId), PressEntry> = Map(),
 }
 
-pub fn Stakes.new(definition: Definition, routes: Map<Hazard, Route>) -> Stakes {
+pub fn RiskIndex.new(definition: Definition, risks: Risks) -> RiskIndex {
   intents = all_intents(definition)
-  var stakes = Stakes {}
-  for hazard, route in routes {
+  var index = RiskIndex {}
+  for hazard, route in risks {
     for id in route.intents {
-      stakes.by_command.get_or_insert(intents[id].command, []).push(hazard)
+      index.by_command.get_or_insert(intents[id].command, []).push(hazard)
     }
 
     var state = State { mode: intents[hazard.intent].from }
     for key in route.moves.filter_map(move => move.pressed()) {
       made = (copy state, key)
-      edit stake = stakes.by_press.get_or_insert_by(made, () => Stake {
+      edit entry = index.by_press.get_or_insert_by(made, () => PressEntry {
         outcome: outcome_of(definition, state, key),
       })
 
-      stake.hazards.push(hazard)
-      state = stake.outcome.response.next
+      entry.hazards.push(hazard)
+      state = entry.outcome.response.next
     }
   }
 
-  stakes
+  index
 }
 
 // The accidents whose routes may not go as they did, now that this command has changed.
-pub fn Stakes.disturbed(self, changed: Definition, command: CommandId) -> Set<Hazard> {
+pub fn RiskIndex.disturbed(self, changed: Definition, command: CommandId) -> Set<Hazard> {
   var hazards = Set<Hazard>()
   if @by_command.get(command) is some(meaning) { hazards.extend(meaning) }
 
   mode = changed.commands[command].mode
-  for (state, key), stake in @by_press {
-    if state.mode == mode and outcome_of(changed, state, key) != stake.outcome {
-      hazards.extend(stake.hazards)
+  for (state, key), entry in @by_press {
+    if state.mode == mode and outcome_of(changed, state, key) != entry.outcome {
+      hazards.extend(entry.hazards)
     }
   }
 
