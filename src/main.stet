@@ -4,7 +4,7 @@ import system
 import ./parse { parse }
 import ./report
 import ./search { find_accidents }
-import ./suggest { make_plan }
+import ./suggest { advise }
 
 // Finds how few doubled, dropped, neighboring or brushed presses turn a keyboard command into a
 // harmful one. Exits with 1 if an accident is too easy, or a confirmation is no protection.
@@ -45,14 +45,15 @@ fn main() -> u8 {
   }
 
   accidents = find_accidents(definition)
+  shown = accidents.first_items(options.top)
   is_all_clear = report.is_all_clear(definition, accidents)
   ending = if is_all_clear {
     report.search_limit(definition)
   } else {
-    report.advice(definition, make_plan(definition, accidents, options.top))
+    report.suggested_keys(advise(definition, shown))
   }
 
-  output = "{report.findings(definition, accidents, options.top)}\n{ending}"
+  output = "{report.findings(definition, accidents, shown)}\n{ending}"
   io.write_stdout(output) catch e {
     return complain(:output_lost, "the report is incomplete: {e}")
   }

@@ -271,7 +271,8 @@ test "a damaged file is refused or checked, and never causes a panic" (
   index = Int(position) % input.size
   if new_byte is some(byte) { input[index] = byte } else { input.truncate(index) }
   definition = parse(input.utf8_lossy()) catch _ { return }
-  expect report.findings(definition, find_accidents(definition), 10).contains("too easy")
+  accidents = find_accidents(definition)
+  expect report.findings(definition, accidents, accidents.first_items(10)).contains("too easy")
 }
 
 test "the example is mended by two changes" with scenarios {

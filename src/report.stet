@@ -6,9 +6,10 @@ import ./definition { Command, CommandId, Definition, have_no_clash }
 import ./intents { Intent, all_intents }
 import ./keyboard { Keyboard }
 import ./machine { Effect }
+import ./plan { Suggestion }
 import ./protection { Weakness, has_protection, is_protected, weak_answers }
 import ./slips { Move }
-import ./suggest { Plan, Suggestion }
+import ./suggest { Advice, Tried }
 import ./ways { Way, none_is_missed }
 
 fn too_easy_count(definition: Definition, accidents: [Accident]) -> Int {
@@ -152,16 +153,16 @@ fn describe_accident(definition: Definition, accident: Accident) -> Text {
   "{definition.title(accident.harm)}: score {accident.score}{warning}\n{indented(details)}"
 }
 
-// `accidents` are ranked, and the first `top` of them are shown in full.
-pub fn findings(definition: Definition, accidents: [Accident], top: Size) -> Text {
+// `accidents` are ranked, and the first of them are `shown` in full.
+pub fn findings(definition: Definition, accidents: [Accident], shown: [Accident]) -> Text {
   proved require none_is_missed(definition, accidents)
   proved require every accident in accidents { accident.is_true_of(definition) }
+  proved require shown.is_prefix_of(accidents)
 
   var paragraphs: List<Text> = [
     verdict(definition, too_easy_count(definition, accidents)),
     overview(definition, accidents),
   ]
-  shown = accidents.first_items(top)
   if not shown.is_empty() {
     paragraphs.push("EASIEST ACCIDENTS ({shown.size} of {accidents.size})\n")
   }
@@ -180,10 +181,10 @@ pub fn search_limit(definition: Definition) -> Text {
 }
 
 // The line as it should read in the definition file.
-fn new_line(definition: Definition, change: Change) -> Text {
-  keys = definition.keyboard.spell(change.keys)
+fn new_line(original: Definition, change: Change) -> Text {
+  keys = original.keyboard.spell(change.keys)
   match change.site.slot {
-    :keys => "command {definition.commands[change.site.command].name}: {keys}"
+    :keys => "command {original.commands[change.site.command].name}: {keys}"
     :yes(_) => "yes {keys}"
     :no(_) => "no {keys}"
   }
@@ -194,27 +195,27 @@ table ruled_out(weakness: Weakness) -> Str {
   :brushing => "One finger can't both ask and give"
 }
 
-fn describe_reason(definition: Definition, suggestion: Suggestion) -> Text {
+fn describe_reason(original: Definition, suggestion: Suggestion) -> Text {
   match suggestion.reason {
     :weak_yes(site) => {
-      weakness = weakness_at(definition, site) else panic("no change creates a weak yes")
+      weakness = weakness_at(original, site) else panic("no change creates a weak yes")
       if site == suggestion.change.site {
         "{ruled_out(weakness)} this answer."
       } else {
-        "{ruled_out(weakness)} the yes on line {binding_at(definition, site).line}."
+        "{ruled_out(weakness)} the yes on line {binding_at(original, site).line}."
       }
     }
     :accident(hazard) => {
-      intent = describe_intent(definition, all_intents(definition)[hazard.intent])
-      "It's harder to slip from {intent} into an unwanted {definition.title(hazard.harm)}."
+      intent = describe_intent(original, all_intents(original)[hazard.intent])
+      "It's harder to slip from {intent} into an unwanted {original.title(hazard.harm)}."
     }
   }
 }
 
-fn describe_suggestion(definition: Definition, suggestion: Suggestion) -> Text {
+fn describe_suggestion(original: Definition, suggestion: Suggestion) -> Text {
   change = suggestion.change
-  present = binding_at(definition, change.site)
-  keyboard = definition.keyboard
+  present = binding_at(original, change.site)
+  keyboard = original.keyboard
   verb = match change.site.slot {
     :keys => "use"
     :yes(_) => "say yes with"
@@ -224,24 +225,22 @@ fn describe_suggestion(definition: Definition, suggestion: Suggestion) -> Text {
   instruction =
     "{verb} '{keyboard.spell(change.keys)}' in place of '{keyboard.spell(present.keys)}'"
   details = """
-    {describe_reason(definition, suggestion)}
+    {describe_reason(original, suggestion)}
     Accidents that are too easy: {suggestion.too_easy_before} before, {suggestion.too_easy_after} after.
-    Change line {present.line} to: {new_line(definition, change)}
+    Change line {present.line} to: {new_line(original, change)}
     """
-  "{definition.title(change.site.command)}: {instruction}\n{indented(details)}"
+  "{original.title(change.site.command)}: {instruction}\n{indented(details)}"
 }
 
 // It only says that no change helps if some were tried, and never says so of a kept command.
-fn why_nothing_is_suggested(plan: Plan) -> Text {
-  definition = plan.definition
-  kept = plan.involved.keys().filter(id => definition.commands[id].is_kept).sorted()
+fn why_nothing_is_suggested(original: Definition, tried: Tried) -> Text {
   var text = ""
-  for id in kept {
-    text += "{definition.title(id)} is marked 'keep', so no other keys were tried for it.\n"
+  for id in tried.kept {
+    text += "{original.title(id)} is marked 'keep', so no other keys were tried for it.\n"
   }
 
-  if plan.involved.size > kept.size {
-    text += if kept.is_empty() {
+  if not tried.movable.is_empty() {
+    text += if tried.kept.is_empty() {
       "No change of a single key in the commands involved helps with what's shown\n"
         + "without making something worse.\n"
     } else {
@@ -250,35 +249,32 @@ fn why_nothing_is_suggested(plan: Plan) -> Text {
     }
   }
 
-  if plan.top < plan.too_easy_count() {
-    text += if plan.top == 0 {
-      "No keys were tried for the accidents, because --top 0 shows none.\n"
-    } else {
-      "To try keys for the accidents that aren't shown, use --top {plan.too_easy_count()}.\n"
-    }
+  text + match tried.accidents {
+    :all => ""
+    :only_shown(count) => "To try keys for the accidents that aren't shown, use --top {count}.\n"
+    :none_shown => "No keys were tried for the accidents, because --top 0 shows none.\n"
   }
-
-  text
 }
 
-fn conclusion(plan: Plan) -> Text {
-  if plan.suggestions.is_empty() { return why_nothing_is_suggested(plan) }
+fn conclusion(advice: Advice) -> Text {
+  plan = advice.plan
+  if plan.suggestions.is_empty() { return why_nothing_is_suggested(plan.original, advice.tried) }
 
   var text = "Make the changes in order, as each counts on those before it. Then:\n"
-  text += verdict(plan.definition, plan.too_easy_count())
+  text += verdict(plan.changed, plan.too_easy_count())
   if plan.too_easy_count() > 0 { text += "Check the changed file again to see what's left.\n" }
   text
 }
 
-// `definition` is the one that the plan was made for, with none of its changes.
-pub fn advice(definition: Definition, plan: Plan) -> Text {
-  proved require identical(plan.original, definition), have_no_clash(definition.commands)
+pub fn suggested_keys(advice: Advice) -> Text {
+  // The proofs that the plan is safe to follow need this.
+  proved require have_no_clash(advice.plan.original.commands)
 
   var paragraphs: List<Text> = ["SUGGESTED KEYS\n"]
-  for at, suggestion in plan.suggestions {
-    paragraphs.push("{at + 1}. {describe_suggestion(definition, suggestion)}")
+  for at, suggestion in advice.plan.suggestions {
+    paragraphs.push("{at + 1}. {describe_suggestion(advice.plan.original, suggestion)}")
   }
 
-  paragraphs.push(conclusion(plan))
+  paragraphs.push(conclusion(advice))
   paragraphs.join("\n")
 }

@@ -1,9 +1,9 @@
 import ./changes { Site, all_sites, apply, changes_at, sites_of }
 import ./machine { State, press }
 import ./parse { parse }
-import ./samples { define, plan_for }
+import ./samples { advice_for, define, plan_for }
 import ./search { find_accidents }
-import ./suggest { Reason }
+import ./plan { Reason }
 import ./worlds { World }
 
 // The scores of the accidents that are too easy, by their first intent's position and their harm.
@@ -66,8 +66,9 @@ test "each suggestion leaves a valid file with no accident worse, and the count 
   var risks = too_easy(definition)
   habits = all_intents(definition)
   involved = involved_as_printed(definition, 3)
-  plan = plan_for(definition, 3)
-  edits = advice(definition, plan)
+  advice = advice_for(definition, 3)
+  plan = advice.plan
+  edits = suggested_keys(advice)
     .lines()
     .filter_map(line => "{try line.trim().strip_prefix("Change line ")}")
   expect edits.size == plan.suggestions.size
@@ -124,10 +125,10 @@ fn allowed_changes(definition: Definition, id: CommandId) -> List<(Definition, S
 // The report speaks for each accident that it shows, or for the easiest if it only counts them,
 // unless it says that they weren't tried. It speaks for a kept command too, unless it names it.
 fn check_giving_up(take definition: Definition, top: Size) {
-  plan = plan_for(definition, top)
-  if not plan.suggestions.is_empty() { return }
+  advice = advice_for(definition, top)
+  if not advice.plan.suggestions.is_empty() { return }
 
-  printed = advice(definition, plan)
+  printed = suggested_keys(advice)
   for id in definition.command_ids() {
     is_named = printed.contains("{definition.title(id)} is marked 'keep'")
     expect definition.commands[id].is_kept or not is_named
@@ -172,7 +173,7 @@ test "with every command kept, the advice names just those in what's printed" {
   var definition = parse(World(seed, 3 + seed % 3, has_brushes: seed % 2 == 0).source())
   for edit command in definition.commands { command.is_kept = true }
   top = 1 + seed % 4
-  printed = advice(definition, plan_for(definition, top))
+  printed = suggested_keys(advice_for(definition, top))
   expect definition.command_ids().filter(id => printed.contains(definition.title(id)))
     == involved_as_printed(definition, top)
 }
@@ -238,10 +239,10 @@ test "of the changes that are otherwise as good, each suggestion leaves the leas
 test "the advice says when it leaves accidents, and when it has nothing to offer" {
   one_key = "row 0 d; slip double 1; safe 9; unnoticed 0; mode m; command Erase: d; harmful"
   definition = define(one_key)
-  expect conclusion(plan_for(definition, 1)).ends_with(
+  expect conclusion(advice_for(definition, 1)).ends_with(
     "1 accident is too easy (scoring less than 9).\nCheck the changed file again to see what's left.\n"
   )
-  expect conclusion(plan_for(definition, 0))
+  expect conclusion(advice_for(definition, 0))
     == "No keys were tried for the accidents, because --top 0 shows none.\n"
 }
 
@@ -249,7 +250,7 @@ test "the advice says no more than that no change helps, if it tried all that it
   weak_yes = "row 0 a b; slip drop 2; safe 1; mode m; command Erase: a; harmful; yes a a; no b"
   accident = "row 0 a b; slip neighbor 1; mode m; command Erase: a; harmful; command Send: b a"
   (source, top) = each((weak_yes, 0), (weak_yes, 1), (accident, 1))
-  expect conclusion(plan_for(define(source), top))
+  expect conclusion(advice_for(define(source), top))
     == "No change of a single key in the commands involved helps with what's shown\n"
       + "without making something worse.\n"
 }
@@ -263,31 +264,31 @@ test "the advice doesn't say that no change helps, if every command involved is 
     row 0 s d f g h j; slip neighbor 1
     mode m; command Erase: d; harmful; keep; command Star: s; keep; command Next: j; {each("keep", "")}
     """)
-  expect conclusion(plan_for(definition, 1)) == untried("Erase") + untried("Star")
-  expect conclusion(plan_for(definition, 0))
+  expect conclusion(advice_for(definition, 1)) == untried("Erase") + untried("Star")
+  expect conclusion(advice_for(definition, 0))
     == "No keys were tried for the accidents, because --top 0 shows none.\n"
 }
 
 test "the advice doesn't say that no change mends a kept command's confirmation" {
   source = "row 0 d n k; slip drop 1; safe 1; mode m; command Erase: d; harmful; keep; yes d; no n"
-  expect conclusion(plan_for(define(source), each(0, 1))) == untried("Erase")
+  expect conclusion(advice_for(define(source), each(0, 1))) == untried("Erase")
 }
 
 test "the advice says that no change helps only of the commands that aren't kept" {
   source = "row 0 a b; slip neighbor 1; mode m; command Erase: a; harmful; command Send: b a"
-  expect conclusion(plan_for(define("{source}; keep"), 1))
+  expect conclusion(advice_for(define("{source}; keep"), 1))
     == untried("Send")
       + "Where what's shown involves other commands, no change of a single key in those helps\n"
       + "without making something worse.\n"
 
   // A kept command that isn't involved makes no difference.
-  expect conclusion(plan_for(define("{source}; mode k; command Look: a; keep"), 1))
-    == conclusion(plan_for(define(source), 1))
+  expect conclusion(advice_for(define("{source}; mode k; command Look: a; keep"), 1))
+    == conclusion(advice_for(define(source), 1))
 }
 
 test "a change that mends a yes from another line says which yes" {
   definition = define("row 0 d gap n; slip drop 1; mode m; command Erase: d; harmful; yes d; no n")
-  expect advice(definition, plan_for(definition, 0))
+  expect suggested_keys(advice_for(definition, 0))
     .contains("use 'n' in place of 'd'\n   A doubled press can't give the yes on line 6.\n")
 }
 
@@ -296,7 +297,7 @@ test "a change that mends a brushed yes from another line says which yes" {
     row 0 a b c d; slip drop 3; slip brush 1
     mode m; command Erase: c b; harmful; yes a; no c; command Quit: d; yes b; no c
     """)
-  expect advice(definition, plan_for(definition, 0)).contains(
+  expect suggested_keys(advice_for(definition, 0)).contains(
     "use 'c c' in place of 'c b'\n   One finger can't both ask and give the yes on line 7.\n"
   )
 }

@@ -2,8 +2,9 @@
 import ./definition { Definition }
 import ./keyboard { KeyId }
 import ./parse { parse }
+import ./plan { Plan }
 import ./search { find_accidents }
-import ./suggest { Plan, make_plan }
+import ./suggest { Advice, advise }
 
 // Each `;` starts a new line.
 pub fn define(source: Str) -> Definition { parse(source.replace(";", "\n")) }
@@ -12,6 +13,8 @@ pub fn keys_named(definition: Definition, names: Str) -> List<KeyId> {
   names.words().map(name => definition.keyboard.find(name) else panic("the test names real keys"))
 }
 
-pub fn plan_for(definition: Definition, top: Size) -> Plan {
-  make_plan(definition, find_accidents(definition), top)
+pub fn advice_for(definition: Definition, top: Size) -> Advice {
+  advise(definition, find_accidents(definition).first_items(top))
 }
+
+pub fn plan_for(definition: Definition, top: Size) -> Plan { advice_for(definition, top).plan }

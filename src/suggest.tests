@@ -1,3 +1,4 @@
+import ./changes { binding_at }
 import ./parse { parse }
 import ./protection { is_protected }
 import ./samples { define, plan_for }
@@ -38,7 +39,7 @@ test "a weak yes isn't replaced by one that doubling makes out of the no" {
 
 test "if no other yes will do, a weak confirmation gets another key to ask it" {
   plan = plan_for(define("row 0 d gap n; slip drop 1; {erase}; yes d; no n"), 0)
-  expect is_protected(plan.definition.profile, plan.definition.commands[0])
+  expect is_protected(plan.changed.profile, plan.changed.commands[0])
 }
 
 test "a command that's run by mistake on the way to the harm may be the one to move" {
