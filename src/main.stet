@@ -5,6 +5,7 @@ import ./parse { parse }
 import ./report
 import ./search { find_accidents }
 import ./suggest { advise }
+import ./verdict
 
 // Finds how few doubled, dropped, neighboring or brushed presses turn a keyboard command into a
 // harmful one. Exits with 1 if an accident is too easy, or a confirmation is no protection.
@@ -33,7 +34,7 @@ fn main() -> u8 {
     cli.read failed _
       or (last io.read_text returned text
         and last parse(text) returned checked
-        and report.is_safe(checked)
+        and verdict.is_safe(checked)
         and io.write_stdout returned _)
   }
 
@@ -46,7 +47,7 @@ fn main() -> u8 {
 
   accidents = find_accidents(definition)
   shown = accidents.first_items(options.top)
-  is_all_clear = report.is_all_clear(definition, accidents)
+  is_all_clear = verdict.is_all_clear(definition, accidents)
   ending = if is_all_clear {
     report.search_limit(definition)
   } else {

@@ -1,4 +1,4 @@
-// Words the findings for the helper.
+// Words the findings and the advice for the helper.
 import unicode
 import ./accident { Accident, Step }
 import ./changes { Change, binding_at, weakness_at }
@@ -7,48 +7,13 @@ import ./intents { Intent, all_intents }
 import ./keyboard { Keyboard }
 import ./machine { Effect }
 import ./plan { Suggestion }
-import ./protection { Weakness, has_protection, is_protected, weak_answers }
+import ./protection { Weakness, is_protected, weak_answers }
 import ./slips { Move }
 import ./suggest { Advice, Tried }
-import ./ways { Way, none_is_missed }
+import ./verdict { is_too_easy, too_easy_count, weak_count }
+import ./ways { none_is_missed }
 
-fn too_easy_count(definition: Definition, accidents: [Accident]) -> Int {
-  accidents.count(accident => accident.score < definition.safe)
-}
-
-fn weak_count(definition: Definition) -> Int {
-  definition.commands.count(
-    command => command.confirmation is not none and not is_protected(definition.profile, command)
-  )
-}
-
-// What an all-clear means: no slips that cost less than the safe score do harm, and every
-// confirmation is protection.
-pub spec fn is_safe(definition: Definition) -> Bool {
-  every way: Way {
-    if way.score(definition) is some(score) { score >= definition.safe }
-  }
-    and every command in definition.commands {
-      command.confirmation is none or has_protection(definition.profile, command)
-    }
-}
-
-pub fn is_all_clear(definition: Definition, accidents: [Accident]) -> Bool {
-  proved require none_is_missed(definition, accidents)
-
-  claim if result { is_safe(definition) }
-
-  // It's only withheld for a reason that the report gives.
-  claim result
-    or any accident in accidents { accident.score < definition.safe }
-    or any command in definition.commands {
-      command.confirmation is not none and not is_protected(definition.profile, command)
-    }
-
-  too_easy_count(definition, accidents) == 0 and weak_count(definition) == 0
-}
-
-fn verdict(definition: Definition, easy: Int) -> Text {
+fn describe_verdict(definition: Definition, easy: Int) -> Text {
   subject = if easy == 0 {
     "No accident is"
   } else {
@@ -140,7 +105,7 @@ fn step_row(definition: Definition, step: Step) -> List<Text> {
 }
 
 fn describe_accident(definition: Definition, accident: Accident) -> Text {
-  warning = if accident.score < definition.safe { ", too easy" } else { "" }
+  warning = if is_too_easy(definition, accident) { ", too easy" } else { "" }
   meant = accident.intents.map(intent => describe_intent(definition, intent)).join(", then ")
   var rows: List<List<Text>> = [["Meant", "Pressed", "Slip", "Cost", "The computer"]]
   for step in accident.steps { rows.push(step_row(definition, step)) }
@@ -160,7 +125,7 @@ pub fn findings(definition: Definition, accidents: [Accident], shown: [Accident]
   proved require shown.is_prefix_of(accidents)
 
   var paragraphs: List<Text> = [
-    verdict(definition, too_easy_count(definition, accidents)),
+    describe_verdict(definition, too_easy_count(definition, accidents)),
     overview(definition, accidents),
   ]
   if not shown.is_empty() {
@@ -179,6 +144,8 @@ pub fn search_limit(definition: Definition) -> Text {
   "Harm was only looked for in the command with the first slip and {definition.unnoticed} more.\n"
     + "Raise 'unnoticed' in the file to look further.\n"
 }
+
+// In the rest of this file, `original` is the set as it was checked, with no change made.
 
 // The line as it should read in the definition file.
 fn new_line(original: Definition, change: Change) -> Text {
@@ -261,7 +228,7 @@ fn conclusion(advice: Advice) -> Text {
   if plan.suggestions.is_empty() { return why_nothing_is_suggested(plan.original, advice.tried) }
 
   var text = "Make the changes in order, as each counts on those before it. Then:\n"
-  text += verdict(plan.changed, plan.too_easy_count())
+  text += describe_verdict(plan.changed, plan.too_easy_count())
   if plan.too_easy_count() > 0 { text += "Check the changed file again to see what's left.\n" }
   text
 }

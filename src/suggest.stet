@@ -5,6 +5,7 @@ import ./changes { Site, all_sites, sites_of, weakness_at }
 import ./definition { CommandId, Definition }
 import ./plan { Plan, Reason }
 import ./risks { Hazard }
+import ./verdict { is_too_easy }
 
 // Which of the accidents that are too easy had keys tried for them.
 pub type Coverage = all | only_shown(out_of: Int) | none_shown
@@ -93,7 +94,7 @@ pub fn advise(definition: Definition, shown: [Accident]) -> Advice {
   claim identical(result.plan.original, definition)
 
   weak_yeses = all_sites(definition).filter(site => weakness_at(definition, site) is not none)
-  accidents = shown.filter(accident => accident.score < definition.safe)
+  accidents = shown.filter(accident => is_too_easy(definition, accident))
   var plan = Plan(definition)
   tried = what_is_tried(plan, weak_yeses, accidents)
 
