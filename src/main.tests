@@ -1,19 +1,55 @@
 // These tests run the real main on a simulated machine.
-import server/scenarios { CommandResult, run_command, start_command, write_file }
+import server/scenarios { CommandResult, run_command, start_command }
 import ./printed { check_report }
 import ./worlds { World }
+
+with scenarios
 
 const example: [u8] = embed "../examples/mail.keys"
 
 const hand = "row 0 a s d f g y n\nslip double 2\nslip neighbor 3\nunnoticed 0\nmode mail\n"
 const weak_confirmation = "command Star: s\ncommand Erase: d\nharmful\nyes d\nno n"
 
-fn with_file(source: Str, scene: fn()) {
-  scenarios.run(main, autostart: false, files: [("ann.keys", source)], scene)
+// Runs the program on a file called ann.keys.
+fn run_on(source: Str, options: Str = "") -> CommandResult {
+  var result = CommandResult {}
+  scenarios.run(main, autostart: false, files: [("ann.keys", source)], () => {
+    result = run_command("ann.keys {options}")
+  })
+
+  result
 }
 
-test "an unsafe set gets a report, and exits with 1" with scenarios {
+// These are the ways that a run can end. Each adds the words that such a run always has.
+
+fn all_clear(findings: Str, unnoticed: Int) -> CommandResult {
   stdout = """
+    {findings}
+
+    Harm was only looked for in the command with the first slip and {unnoticed} more.
+    Raise 'unnoticed' in the file to look further.
+
+    """
+  CommandResult { stdout }
+}
+
+fn unsafe(report: Str) -> CommandResult { CommandResult { exit_code: 1, stdout: "{report}\n" } }
+
+fn with_changes(report: Str, then: Str) -> CommandResult {
+  unsafe("{report}\n\nMake the changes in order, as each counts on those before it. Then:\n{then}")
+}
+
+// The set is unsafe, and the suggestions leave nothing that's too easy.
+fn mended(report: Str, safe: Int) -> CommandResult {
+  with_changes(report, then: "No accident is too easy (scoring less than {safe}).")
+}
+
+fn refused(message: Str) -> CommandResult {
+  CommandResult { exit_code: 2, stderr: "steady: {message}\n" }
+}
+
+test "an unsafe set gets a report, and exits with 1" {
+  report = """
     3 accidents are too easy (scoring less than 4).
     1 confirmation is no protection.
 
@@ -51,47 +87,36 @@ test "an unsafe set gets a report, and exits with 1" with scenarios {
        A doubled press can't give this answer.
        Accidents that are too easy: 3 before, 0 after.
        Change line 9 to: yes g
-
-    Make the changes in order, as each counts on those before it. Then:
-    No accident is too easy (scoring less than 4).
-
     """
-  with_file(hand + weak_confirmation, () => {
-    expect run_command("ann.keys") == CommandResult { exit_code: 1, stdout }
-  })
+  expect run_on(hand + weak_confirmation) == mended(report, safe: 4)
 }
 
-test "the printed accidents, the verdict and the exit code agree with the model" with scenarios {
+test "the printed accidents, the verdict and the exit code agree with the model" {
   set_time_limit(120s)
   seed = each(1000..1100)
   world = World(seed, 2 + seed % 4, has_brushes: each(false, true))
-  with_file(world.source(), () => {
-    run = run_command("ann.keys --top 1000")
-    expect run.exit_code == if check_report(world, run.stdout) { 0 } else { 1 }
-  })
+  run = run_on(world.source(), "--top 1000")
+  expect run.exit_code == if check_report(world, run.stdout) { 0 } else { 1 }
 }
 
-test "--top shortens the list, but not the verdict" with scenarios {
-  with_file(hand + weak_confirmation, () => {
-    run = run_command("ann.keys --top {each(0, 1)}")
-    expect run.exit_code == 1 and run.stdout.starts_with("3 accidents are too easy")
-    expect not run.stdout.contains("2. Erase (mail): score")
-  })
+test "--top shortens the list, but not the verdict" {
+  run = run_on(hand + weak_confirmation, "--top {each(0, 1)}")
+  expect run.exit_code == 1 and run.stdout.starts_with("3 accidents are too easy")
+  expect not run.stdout.contains("2. Erase (mail): score")
 }
 
-const no_keys_tried = "No keys were tried for the accidents, because --top 0 shows none.\n"
+const no_keys_tried = "No keys were tried for the accidents, because --top 0 shows none."
 
-test "--top 0 doesn't say that no change helps, when --top 1 finds one" with scenarios {
-  with_file(example.utf8_lossy().replace("yes d", "yes 0"), () => {
-    expect run_command("ann.keys --top 1").stdout
-      .ends_with("No accident is too easy (scoring less than 5).\n")
-    expect run_command("ann.keys --top 0").stdout.ends_with("SUGGESTED KEYS\n\n{no_keys_tried}")
-  })
+test "--top 0 doesn't say that no change helps, when --top 1 finds one" {
+  source = example.utf8_lossy().replace("yes d", "yes 0")
+  expect run_on(source, "--top 1").stdout
+    .ends_with("No accident is too easy (scoring less than 5).\n")
+  expect run_on(source, "--top 0").stdout.ends_with("SUGGESTED KEYS\n\n{no_keys_tried}\n")
 }
 
-test "--top 0 says that it tried no keys for the accidents" with scenarios {
+test "--top 0 says that it tried no keys for the accidents" {
   source = "row 0 a s gap gap k\nslip neighbor 3\nmode inbox\ncommand Star: a\ncommand Delete: s\nharmful\n"
-  stdout = """
+  report = """
     1 accident is too easy (scoring less than 4).
 
     Command         Easiest accident  Confirmation
@@ -101,15 +126,13 @@ test "--top 0 says that it tried no keys for the accidents" with scenarios {
 
     {no_keys_tried}
     """
-  with_file(source, () => {
-    expect run_command("ann.keys --top 0") == CommandResult { exit_code: 1, stdout }
-  })
+  expect run_on(source, "--top 0") == unsafe(report)
 }
 
-test "--top 0 still says that no change mends a confirmation" with scenarios {
+test "--top 0 still says that no change mends a confirmation" {
   source = "row 0 a b\nslip double 2\nslip neighbor 2\nslip drop 2\nsafe 3\n"
     + "mode inbox\ncommand Delete: a\nharmful\nyes a a\nno b\n"
-  stdout = """
+  report = """
     2 accidents are too easy (scoring less than 3).
     1 confirmation is no protection.
 
@@ -122,78 +145,57 @@ test "--top 0 still says that no change mends a confirmation" with scenarios {
     without making something worse.
     {no_keys_tried}
     """
-  with_file(source, () => {
-    expect run_command("ann.keys --top 0") == CommandResult { exit_code: 1, stdout }
-  })
+  expect run_on(source, "--top 0") == unsafe(report)
 }
 
-test "a safe set exits with 0" with scenarios {
-  stdout = """
+test "a safe set exits with 0" {
+  findings = """
     No accident is too easy (scoring less than 2).
 
     Command       Easiest accident  Confirmation
     Erase (mail)  out of reach      needs a fresh press
-
-    Harm was only looked for in the command with the first slip and 1 more.
-    Raise 'unnoticed' in the file to look further.
-
     """
-  with_file("row 0 d y n\nslip double 1\nmode mail\ncommand Erase: d\nharmful\nyes y\nno n", () => {
-    expect run_command("ann.keys") == CommandResult { stdout }
-  })
+  expect run_on("row 0 d y n\nslip double 1\nmode mail\ncommand Erase: d\nharmful\nyes y\nno n")
+    == all_clear(findings, unnoticed: 1)
 }
 
-test "an accident that scores exactly the safe score isn't too easy" with scenarios {
+test "an accident that scores exactly the safe score isn't too easy" {
   (safe, exit_code) = each((2, 0), (3, 1))
-  with_file("safe {safe}\n{hand}command Erase: d\nharmful", () => {
-    expect run_command("ann.keys").exit_code == exit_code
-  })
+  expect run_on("safe {safe}\n{hand}command Erase: d\nharmful").exit_code == exit_code
 }
 
-test "a weak confirmation is never an all-clear, whatever the scores" with scenarios {
-  with_file("safe 1\n{hand}{weak_confirmation}", () => {
-    expect run_command("ann.keys").exit_code == 1
-  })
+test "a weak confirmation is never an all-clear, whatever the scores" {
+  expect run_on("safe 1\n{hand}{weak_confirmation}").exit_code == 1
 }
 
-test "a yes that ends with one key twice is no protection, however it begins" with scenarios {
-  with_file("safe 1\n{hand}command Erase: d\nharmful\nyes a y y\nno a y n", () => {
-    run = run_command("ann.keys")
-    expect run.exit_code == 1 and run.stdout.contains("NO PROTECTION: doubling gives 'a y y'")
-  })
+test "a yes that ends with one key twice is no protection, however it begins" {
+  run = run_on("safe 1\n{hand}command Erase: d\nharmful\nyes a y y\nno a y n")
+  expect run.exit_code == 1 and run.stdout.contains("NO PROTECTION: doubling gives 'a y y'")
 }
 
-test "a confirmation is no protection if a doubled press turns its no into a yes" with scenarios {
+test "a confirmation is no protection if a doubled press turns its no into a yes" {
   (yes, no) = each(("d y", "y"), ("d y", "n y"), ("y y a", "y a"))
-  with_file("safe 1\n{hand}command Erase: d\nharmful\nyes {yes}\nno {no}", () => {
-    run = run_command("ann.keys")
-    expect run.exit_code == 1 and run.stdout.contains("NO PROTECTION: doubling gives '{yes}'")
-  })
+  run = run_on("safe 1\n{hand}command Erase: d\nharmful\nyes {yes}\nno {no}")
+  expect run.exit_code == 1 and run.stdout.contains("NO PROTECTION: doubling gives '{yes}'")
 }
 
-test "a file that can't be read or understood exits with 2" with scenarios {
-  with_file(hand + "command Erase: q", () => {
-    write_file("empty", "")
-    for (file, message) in [
-      ("ann.keys", "ann.keys, line 6: the keyboard has no key 'q'"),
-      ("empty", "empty: there's no keyboard: begin with its 'row' lines"),
-      ("missing", "missing: no such file or folder"),
-    ] {
-      expect run_command(file) == CommandResult { exit_code: 2, stderr: "steady: {message}\n" }
-    }
+test "a file that can't be read or understood exits with 2" {
+  expect run_on(hand + "command Erase: q")
+    == refused("ann.keys, line 6: the keyboard has no key 'q'")
+  expect run_on("") == refused("ann.keys: there's no keyboard: begin with its 'row' lines")
+  scenarios.run(main, autostart: false, () => {
+    expect run_command("missing") == refused("missing: no such file or folder")
   })
 }
 
 // Read as `Call: 1`, this set is safe. But hitting 9 in place of # erases.
-test "a phone's # key isn't taken for a comment, and so for an all-clear" with scenarios {
+test "a phone's # key isn't taken for a comment, and so for an all-clear" {
   keypad = "row 0 1 2 3\nrow 0 4 5 6\nrow 0 7 8 9\nrow 0 * 0 #\nslip neighbor 1\nmode phone\n"
-  with_file(keypad + "command Call: 1 #\ncommand Erase: 9\nharmful", () => {
-    run = run_command("ann.keys")
-    expect run.exit_code == 2 and run.stderr.contains("line 4") and run.stderr.contains("hash")
-  })
+  run = run_on(keypad + "command Call: 1 #\ncommand Erase: 9\nharmful")
+  expect run.exit_code == 2 and run.stderr.contains("line 4") and run.stderr.contains("hash")
 }
 
-test "a # among a line's keys is refused, wherever it is" with scenarios {
+test "a # among a line's keys is refused, wherever it is" {
   keypad = "row 0 1 2 3 A\nrow 0 4 5 6 B\nrow 0 7 8 9 C\nrow 0 * 0"
   phone = "mode phone\ncommand Call daughter: 1 # 1\ncommand Erase messages: C\nharmful\n"
   (source, line) = each(
@@ -210,14 +212,12 @@ test "a # among a line's keys is refused, wherever it is" with scenarios {
       6,
     ),
   )
-  stderr = "steady: ann.keys, line {line}: '#' can't be on a line that names keys: "
-    + "call that key 'hash', and give a comment a line of its own\n"
-  with_file(source, () => {
-    expect run_command("ann.keys") == CommandResult { exit_code: 2, stderr }
-  })
+  message = "ann.keys, line {line}: '#' can't be on a line that names keys: "
+    + "call that key 'hash', and give a comment a line of its own"
+  expect run_on(source) == refused(message)
 }
 
-test "a comment may have its own line, or follow a line that names no keys" with scenarios {
+test "a comment may have its own line, or follow a line that names no keys" {
   source = """
     # Her keys
     row 0 d gap y gap n
@@ -230,63 +230,42 @@ test "a comment may have its own line, or follow a line that names no keys" with
     yes y
     no n
     """
-  stdout = """
+  findings = """
     No accident is too easy (scoring less than 5).
 
     Command         Easiest accident  Confirmation
     Delete (inbox)  out of reach      needs a fresh press
-
-    Harm was only looked for in the command with the first slip and 1 more.
-    Raise 'unnoticed' in the file to look further.
-
     """
-  with_file(source, () => { expect run_command("ann.keys") == CommandResult { stdout } })
+  expect run_on(source) == all_clear(findings, unnoticed: 1)
 }
 
-test "a tall enter, described as in README.md, is a neighbor of the key below it" with scenarios {
+test "a tall enter, described as in README.md, is a neighbor of the key below it" {
   rows = "row 0 o p [ ] enter:1.5\nrow 0.25 l ; ' hash gap:1.25\nrow 0.75 , . / shift:1.75\n"
   pairs = "slip neighbor shift enter 3\nslip neighbor enter shift 3\n"
   (meant, hit) = each(("shift", "enter"), ("enter", "shift"))
   commands = "slip neighbor 3\nmode mail\ncommand Star: {meant}\ncommand Erase: {hit}\nharmful"
   (slips, exit_code) = each((pairs, 1), ("", 0))
-  with_file(rows + slips + commands, () => {
-    expect run_command("ann.keys").exit_code == exit_code
-  })
+  expect run_on(rows + slips + commands).exit_code == exit_code
 }
 
-test "a report that's lost exits with 3" with scenarios {
-  with_file(hand + weak_confirmation, () => {
+test "a report that's lost exits with 3" {
+  scenarios.run(main, autostart: false, files: [("ann.keys", hand + weak_confirmation)], () => {
     process = start_command("ann.keys")
     process.close_output()
     expect process.wait_for_exit(1m) == 3
   })
 }
 
-// Changes one byte of the example, or cuts it off there.
-test "a damaged file is refused or checked, and never causes a panic" (
-  position: u16,
-  new_byte: u8?,
-) {
-  var input = copy example
-  index = Int(position) % input.size
-  if new_byte is some(byte) { input[index] = byte } else { input.truncate(index) }
-  definition = parse(input.utf8_lossy()) catch _ { return }
-  accidents = find_accidents(definition)
-  expect report.findings(definition, accidents, accidents.first_items(10)).contains("too easy")
+test "the example is mended by two changes" {
+  stdout = run_on(example.utf8_lossy()).stdout
+  expect stdout.starts_with("9 accidents are too easy (scoring less than 5).\n")
+  expect stdout.contains("brushed with x")
+  expect stdout.lines().filter(line => line.contains("Change line"))
+    == ["   Change line 30 to: yes 0", "   Change line 35 to: command Reply: m"]
+  expect stdout.ends_with("No accident is too easy (scoring less than 5).\n")
 }
 
-test "the example is mended by two changes" with scenarios {
-  with_file(example.utf8_lossy(), () => {
-    stdout = run_command("ann.keys").stdout
-    expect stdout.starts_with("9 accidents are too easy (scoring less than 5).\n")
-    expect stdout.contains("brushed with x")
-    expect stdout.lines().filter(line => line.contains("Change line"))
-      == ["   Change line 30 to: yes 0", "   Change line 35 to: command Reply: m"]
-    expect stdout.ends_with("No accident is too easy (scoring less than 5).\n")
-  })
-}
-
-test "a brush's keys come in either order, at the most specific line's cost" with scenarios {
+test "a brush's keys come in either order, at the most specific line's cost" {
   source = """
     row 0 a s
     slip brush 5
@@ -304,7 +283,7 @@ test "a brush's keys come in either order, at the most specific line's cost" wit
     command Send: s
     harmful
     """
-  stdout = """
+  findings = """
     No accident is too easy (scoring less than 2).
 
     Command         Easiest accident  Confirmation
@@ -330,15 +309,11 @@ test "a brush's keys come in either order, at the most specific line's cost" wit
        Meant  Pressed  Slip            Cost  The computer
               a        brushed with s     4  runs Open (inbox)
        s      s                              runs Send (reading)
-
-    Harm was only looked for in the command with the first slip and 0 more.
-    Raise 'unnoticed' in the file to look further.
-
     """
-  with_file(source, () => { expect run_command("ann.keys") == CommandResult { stdout } })
+  expect run_on(source) == all_clear(findings, unnoticed: 0)
 }
 
-test "a brushed key may be doubled into a yes before the meant key lands" with scenarios {
+test "a brushed key may be doubled into a yes before the meant key lands" {
   source = """
     row 0 s d gap n gap k
     slip brush s 3
@@ -353,7 +328,7 @@ test "a brushed key may be doubled into a yes before the meant key lands" with s
     command Close: n
     then inbox
     """
-  stdout = """
+  report = """
     1 accident is too easy (scoring less than 4).
     1 confirmation is no protection.
 
@@ -376,17 +351,11 @@ test "a brushed key may be doubled into a yes before the meant key lands" with s
        A doubled press can't give this answer.
        Accidents that are too easy: 1 before, 0 after.
        Change line 8 to: yes k
-
-    Make the changes in order, as each counts on those before it. Then:
-    No accident is too easy (scoring less than 4).
-
     """
-  with_file(source, () => {
-    expect run_command("ann.keys") == CommandResult { exit_code: 1, stdout }
-  })
+  expect run_on(source) == mended(report, safe: 4)
 }
 
-test "a brush from a no, or within a longer yes, is only an accident" with scenarios {
+test "a brush from a no, or within a longer yes, is only an accident" {
   source = """
     row 0 d gap y u gap e r gap k
     slip brush u 3
@@ -403,7 +372,7 @@ test "a brush from a no, or within a longer yes, is only an accident" with scena
     yes r k
     no u
     """
-  stdout = """
+  findings = """
     No accident is too easy (scoring less than 3).
 
     Command         Easiest accident  Confirmation
@@ -418,16 +387,11 @@ test "a brush from a no, or within a longer yes, is only an accident" with scena
        d      d                              asks about Delete (inbox)
               y        brushed with u     3  runs Delete (inbox)
        u      u                              ignores it
-
-    Harm was only looked for in the command with the first slip and 0 more.
-    Raise 'unnoticed' in the file to look further.
-
     """
-  with_file(source, () => { expect run_command("ann.keys") == CommandResult { stdout } })
+  expect run_on(source) == all_clear(findings, unnoticed: 0)
 }
 
-test "a meant press has one brush at most, and a neighboring or spare press has none"
-    with scenarios {
+test "a meant press has one brush at most, and a neighboring or spare press has none" {
   source = """
     row 0 a s d
     slip neighbor 1
@@ -445,28 +409,22 @@ test "a meant press has one brush at most, and a neighboring or spare press has 
     command Empty: a d
     harmful
     """
-  stdout = """
+  findings = """
     No accident is too easy (scoring less than 9).
 
     Command         Easiest accident  Confirmation
     Delete (inbox)  out of reach      none
     Empty (bin)     out of reach      none
-
-    Harm was only looked for in the command with the first slip and 0 more.
-    Raise 'unnoticed' in the file to look further.
-
     """
-  with_file(source, () => { expect run_command("ann.keys") == CommandResult { stdout } })
+  expect run_on(source) == all_clear(findings, unnoticed: 0)
 }
 
-test "a key can't be brushed with itself" with scenarios {
-  stderr = "steady: ann.keys, line 2: a key isn't its own neighbor\n"
-  with_file("row 0 t y\nslip brush t t 3\nmode photos\ncommand Delete: t\nharmful\n", () => {
-    expect run_command("ann.keys") == CommandResult { exit_code: 2, stderr }
-  })
+test "a key can't be brushed with itself" {
+  expect run_on("row 0 t y\nslip brush t t 3\nmode photos\ncommand Delete: t\nharmful\n")
+    == refused("ann.keys, line 2: a key isn't its own neighbor")
 }
 
-test "a confirmation that one brush both asks and answers is no protection" with scenarios {
+test "a confirmation that one brush both asks and answers is no protection" {
   source = """
     row 0 t y gap n gap k
     slip brush 3
@@ -476,7 +434,7 @@ test "a confirmation that one brush both asks and answers is no protection" with
     yes y
     no n
     """
-  stdout = """
+  report = """
     1 accident is too easy (scoring less than 4).
     1 confirmation is no protection.
 
@@ -506,17 +464,11 @@ test "a confirmation that one brush both asks and answers is no protection" with
        One finger can't both ask and give this answer.
        Accidents that are too easy: 1 before, 0 after.
        Change line 6 to: yes k
-
-    Make the changes in order, as each counts on those before it. Then:
-    No accident is too easy (scoring less than 4).
-
     """
-  with_file(source, () => {
-    expect run_command("ann.keys") == CommandResult { exit_code: 1, stdout }
-  })
+  expect run_on(source) == mended(report, safe: 4)
 }
 
-test "yeses that doubling and brushing give are mended in the order of the file" with scenarios {
+test "yeses that doubling and brushing give are mended in the order of the file" {
   source = """
     row 0 d f gap n gap j gap gap k
     slip brush 3
@@ -528,7 +480,7 @@ test "yeses that doubling and brushing give are mended in the order of the file"
     yes d
     no n
     """
-  stdout = """
+  report = """
     No accident is too easy (scoring less than 3).
     1 confirmation is no protection.
 
@@ -546,17 +498,11 @@ test "yeses that doubling and brushing give are mended in the order of the file"
        A doubled press can't give this answer.
        Accidents that are too easy: 0 before, 0 after.
        Change line 8 to: yes j
-
-    Make the changes in order, as each counts on those before it. Then:
-    No accident is too easy (scoring less than 3).
-
     """
-  with_file(source, () => {
-    expect run_command("ann.keys --top 0") == CommandResult { exit_code: 1, stdout }
-  })
+  expect run_on(source, "--top 0") == mended(report, safe: 3)
 }
 
-test "a suggested yes can't be brushed with the key that asks, at any cost" with scenarios {
+test "a suggested yes can't be brushed with the key that asks, at any cost" {
   source = """
     row 0 d gap n gap j gap gap k
     slip double 2
@@ -568,7 +514,7 @@ test "a suggested yes can't be brushed with the key that asks, at any cost" with
     yes d
     no n
     """
-  stdout = """
+  report = """
     2 accidents are too easy (scoring less than 3).
     1 confirmation is no protection.
 
@@ -581,46 +527,32 @@ test "a suggested yes can't be brushed with the key that asks, at any cost" with
        A doubled press can't give this answer.
        Accidents that are too easy: 2 before, 0 after.
        Change line 8 to: yes j
-
-    Make the changes in order, as each counts on those before it. Then:
-    No accident is too easy (scoring less than 3).
-
     """
-  with_file(source, () => {
-    expect run_command("ann.keys --top 0") == CommandResult { exit_code: 1, stdout }
-  })
+  expect run_on(source, "--top 0") == mended(report, safe: 3)
 }
 
 const home_row = "row 0 a s d f g h j\nslip neighbor 3\nmode inbox\n"
 
-test "a keep with words after it, or under no command, exits with 2" with scenarios {
+test "a keep with words after it, or under no command, exits with 2" {
   (star, message) = each(
     ("command Star: s\nkeep s", "line 5: write this as: keep"),
     ("keep\ncommand Star: s", "line 4: 'keep' belongs under a command"),
   )
-  stderr = "steady: ann.keys, {message}\n"
-  with_file("{home_row}{star}\ncommand Delete: d\nharmful\n", () => {
-    expect run_command("ann.keys") == CommandResult { exit_code: 2, stderr }
-  })
+  expect run_on("{home_row}{star}\ncommand Delete: d\nharmful\n") == refused("ann.keys, {message}")
 }
 
-test "a safe set whose commands are kept exits with 0" with scenarios {
-  stdout = """
+test "a safe set whose commands are kept exits with 0" {
+  findings = """
     No accident is too easy (scoring less than 4).
 
     Command         Easiest accident  Confirmation
     Delete (inbox)  out of reach      none
-
-    Harm was only looked for in the command with the first slip and 1 more.
-    Raise 'unnoticed' in the file to look further.
-
     """
-  with_file("{home_row}command Star: a\nkeep\ncommand Delete: j\nharmful\nkeep\n", () => {
-    expect run_command("ann.keys") == CommandResult { stdout }
-  })
+  expect run_on("{home_row}command Star: a\nkeep\ncommand Delete: j\nharmful\nkeep\n")
+    == all_clear(findings, unnoticed: 1)
 }
 
-test "with keep under Star, Delete is moved instead" with scenarios {
+test "with keep under Star, Delete is moved instead" {
   source = """
     row 0 a s d f g h j
     slip neighbor 3
@@ -630,7 +562,7 @@ test "with keep under Star, Delete is moved instead" with scenarios {
       command Delete: d
         harmful
     """
-  stdout = """
+  report = """
     1 accident is too easy (scoring less than 4).
 
     Command         Easiest accident  Confirmation
@@ -649,17 +581,11 @@ test "with keep under Star, Delete is moved instead" with scenarios {
        It's harder to slip from Star (inbox) into an unwanted Delete (inbox).
        Accidents that are too easy: 1 before, 0 after.
        Change line 6 to: command Delete: j
-
-    Make the changes in order, as each counts on those before it. Then:
-    No accident is too easy (scoring less than 4).
-
     """
-  with_file(source, () => {
-    expect run_command("ann.keys") == CommandResult { exit_code: 1, stdout }
-  })
+  expect run_on(source) == mended(report, safe: 4)
 }
 
-test "a harmful command may be kept, with a comment" with scenarios {
+test "a harmful command may be kept, with a comment" {
   source = """
     row 0 a s d f g h j
     slip neighbor 3
@@ -669,7 +595,7 @@ test "a harmful command may be kept, with a comment" with scenarios {
         keep  # The mail program fixes this key.
         harmful
     """
-  stdout = """
+  report = """
     1 accident is too easy (scoring less than 4).
 
     Command         Easiest accident  Confirmation
@@ -688,17 +614,11 @@ test "a harmful command may be kept, with a comment" with scenarios {
        It's harder to slip from Star (inbox) into an unwanted Delete (inbox).
        Accidents that are too easy: 1 before, 0 after.
        Change line 4 to: command Star: j
-
-    Make the changes in order, as each counts on those before it. Then:
-    No accident is too easy (scoring less than 4).
-
     """
-  with_file(source, () => {
-    expect run_command("ann.keys") == CommandResult { exit_code: 1, stdout }
-  })
+  expect run_on(source) == mended(report, safe: 4)
 }
 
-test "a kept command's keys still count when judging how far away a new key is" with scenarios {
+test "a kept command's keys still count when judging how far away a new key is" {
   source = """
     row 0 a s d f g h j k l p
     slip neighbor 3
@@ -711,7 +631,7 @@ test "a kept command's keys still count when judging how far away a new key is" 
       command Delete: a
         harmful
     """
-  stdout = """
+  report = """
     1 accident is too easy (scoring less than 4).
 
     Command         Easiest accident  Confirmation
@@ -730,17 +650,11 @@ test "a kept command's keys still count when judging how far away a new key is" 
        It's harder to slip from Star (inbox) into an unwanted Delete (inbox).
        Accidents that are too easy: 1 before, 0 after.
        Change line 9 to: command Delete: h
-
-    Make the changes in order, as each counts on those before it. Then:
-    No accident is too easy (scoring less than 4).
-
     """
-  with_file(source, () => {
-    expect run_command("ann.keys") == CommandResult { exit_code: 1, stdout }
-  })
+  expect run_on(source) == mended(report, safe: 4)
 }
 
-test "keep covers a command's answers" with scenarios {
+test "keep covers a command's answers" {
   source = """
     row 0 a s d f g h j k l
     slip double 2
@@ -756,7 +670,7 @@ test "keep covers a command's answers" with scenarios {
         harmful
         then inbox
     """
-  stdout = """
+  report = """
     1 accident is too easy (scoring less than 3).
 
     Command        Easiest accident  Confirmation
@@ -778,17 +692,11 @@ test "keep covers a command's answers" with scenarios {
        It's harder to slip from Leave (inbox) into an unwanted Send (outbox).
        Accidents that are too easy: 1 before, 0 after.
        Change line 11 to: command Send: l
-
-    Make the changes in order, as each counts on those before it. Then:
-    No accident is too easy (scoring less than 3).
-
     """
-  with_file(source, () => {
-    expect run_command("ann.keys") == CommandResult { exit_code: 1, stdout }
-  })
+  expect run_on(source) == mended(report, safe: 3)
 }
 
-test "keep doesn't cover a command with the same name and keys in another mode" with scenarios {
+test "keep doesn't cover a command with the same name and keys in another mode" {
   source = """
     row 0 a s d f g h j
     slip double 2
@@ -804,7 +712,7 @@ test "keep doesn't cover a command with the same name and keys in another mode" 
       command Back: a
         then reading
     """
-  stdout = """
+  report = """
     1 accident is too easy (scoring less than 3).
 
     Command     Easiest accident  Confirmation
@@ -824,30 +732,21 @@ test "keep doesn't cover a command with the same name and keys in another mode" 
        It's harder to slip from Go (reading) into an unwanted Go (reply).
        Accidents that are too easy: 1 before, 0 after.
        Change line 8 to: command Go: j
-
-    Make the changes in order, as each counts on those before it. Then:
-    No accident is too easy (scoring less than 3).
-
     """
-  with_file(source, () => {
-    expect run_command("ann.keys") == CommandResult { exit_code: 1, stdout }
-  })
+  expect run_on(source) == mended(report, safe: 3)
 }
 
-test "keep changes neither the exit code nor anything above the suggestions" with scenarios {
+test "keep changes neither the exit code nor anything above the suggestions" {
   set_time_limit(120s)
   seed = each(2000..2060)
   world = World(seed, 2 + seed % 3, has_brushes: seed % 2 == 0)
-  with_file(world.source(), () => {
-    write_file("kept.keys", world.with_some_kept(seed).source())
-    plain = run_command("ann.keys")
-    kept = run_command("kept.keys")
-    expect kept.exit_code == plain.exit_code and kept.stderr == ""
-    expect kept.stdout.cut_text("SUGGESTED KEYS").0 == plain.stdout.cut_text("SUGGESTED KEYS").0
-  })
+  plain = run_on(world.source())
+  kept = run_on(world.with_some_kept(seed).source())
+  expect kept.exit_code == plain.exit_code and kept.stderr == ""
+  expect kept.stdout.cut_text("SUGGESTED KEYS").0 == plain.stdout.cut_text("SUGGESTED KEYS").0
 }
 
-test "Delete isn't put on the key that Star has just left" with scenarios {
+test "Delete isn't put on the key that Star has just left" {
   source = """
     row 0 q w e r t y u i o p
     slip neighbor 3
@@ -862,7 +761,7 @@ test "Delete isn't put on the key that Star has just left" with scenarios {
       keep
     command Open: o
     """
-  stdout = """
+  report = """
     3 accidents are too easy (scoring less than 4).
 
     Command         Easiest accident  Confirmation
@@ -898,17 +797,11 @@ test "Delete isn't put on the key that Star has just left" with scenarios {
        It's harder to slip from Delete (inbox) into an unwanted Quit (inbox).
        Accidents that are too easy: 2 before, 0 after.
        Change line 7 to: command Delete: r
-
-    Make the changes in order, as each counts on those before it. Then:
-    No accident is too easy (scoring less than 4).
-
     """
-  with_file(source, () => {
-    expect run_command("ann.keys") == CommandResult { exit_code: 1, stdout }
-  })
+  expect run_on(source) == mended(report, safe: 4)
 }
 
-test "Star isn't moved so that the end of its old keys deletes" with scenarios {
+test "Star isn't moved so that the end of its old keys deletes" {
   source = """
     row 0 a s d f g h j
     slip neighbor 3
@@ -918,7 +811,7 @@ test "Star isn't moved so that the end of its old keys deletes" with scenarios {
     command Delete: j
       harmful
     """
-  stdout = """
+  report = """
     1 accident is too easy (scoring less than 4).
 
     Command         Easiest accident  Confirmation
@@ -938,17 +831,11 @@ test "Star isn't moved so that the end of its old keys deletes" with scenarios {
        It's harder to slip from Star (inbox) into an unwanted Delete (inbox).
        Accidents that are too easy: 1 before, 0 after.
        Change line 6 to: command Delete: f
-
-    Make the changes in order, as each counts on those before it. Then:
-    No accident is too easy (scoring less than 4).
-
     """
-  with_file(source, () => {
-    expect run_command("ann.keys") == CommandResult { exit_code: 1, stdout }
-  })
+  expect run_on(source) == mended(report, safe: 4)
 }
 
-test "a question's old no doesn't become its yes" with scenarios {
+test "a question's old no doesn't become its yes" {
   source = """
     row 0 7 8 9 -
     row 0 4 5 6 +
@@ -967,7 +854,7 @@ test "a question's old no doesn't become its yes" with scenarios {
     command Next: 3
       keep
     """
-  stdout = """
+  report = """
     4 accidents are too easy (scoring less than 3).
     1 confirmation is no protection.
 
@@ -1030,18 +917,11 @@ test "a question's old no doesn't become its yes" with scenarios {
        It's harder to slip from Saying no to Print (inbox) into an unwanted Delete (inbox).
        Accidents that are too easy: 1 before, 0 after.
        Change line 8 to: no 9
-
-    Make the changes in order, as each counts on those before it. Then:
-    No accident is too easy (scoring less than 3).
-
     """
-  with_file(source, () => {
-    expect run_command("ann.keys") == CommandResult { exit_code: 1, stdout }
-  })
+  expect run_on(source) == mended(report, safe: 3)
 }
 
-test "a command in the accident as it's printed may move, though another's ties with it"
-    with scenarios {
+test "a command in the accident as it's printed may move, though another's ties with it" {
   source = """
     row 0 a s d f
     slip neighbor 3
@@ -1057,7 +937,7 @@ test "a command in the accident as it's printed may move, though another's ties 
       keep
     mode other
     """
-  stdout = """
+  report = """
     1 accident is too easy (scoring less than 4).
 
     Command    Easiest accident  Confirmation
@@ -1079,17 +959,11 @@ test "a command in the accident as it's printed may move, though another's ties 
        It's harder to slip from Star (m) into an unwanted Erase (m).
        Accidents that are too easy: 1 before, 0 after.
        Change line 9 to: command Open: a d
-
-    Make the changes in order, as each counts on those before it. Then:
-    No accident is too easy (scoring less than 4).
-
     """
-  with_file(source, () => {
-    expect run_command("ann.keys") == CommandResult { exit_code: 1, stdout }
-  })
+  expect run_on(source) == mended(report, safe: 4)
 }
 
-test "a command from one accident may move to mend another, if nothing else helps" with scenarios {
+test "a command from one accident may move to mend another, if nothing else helps" {
   source = """
     row 0 a s d f
     slip neighbor 3
@@ -1108,7 +982,7 @@ test "a command from one accident may move to mend another, if nothing else help
     command Star: f d
     mode other
     """
-  stdout = """
+  report = """
     3 accidents are too easy (scoring less than 5).
 
     Command    Easiest accident  Confirmation
@@ -1149,18 +1023,15 @@ test "a command from one accident may move to mend another, if nothing else help
        It's harder to slip from Erase (m) into an unwanted Erase (m).
        Accidents that are too easy: 3 before, 2 after.
        Change line 13 to: command Bin: d d
-
-    Make the changes in order, as each counts on those before it. Then:
+    """
+  then = """
     2 accidents are too easy (scoring less than 5).
     Check the changed file again to see what's left.
-
     """
-  with_file(source, () => {
-    expect run_command("ann.keys") == CommandResult { exit_code: 1, stdout }
-  })
+  expect run_on(source) == with_changes(report, then)
 }
 
-test "an all-clear says how far it looked" with scenarios {
+test "an all-clear says how far it looked" {
   source = """
     row 0 a gap s gap d
     slip drop 1
@@ -1178,32 +1049,23 @@ test "an all-clear says how far it looked" with scenarios {
     command Empty: d
       harmful
     """
-  stdout = """
+  findings = """
     No accident is too easy (scoring less than 2).
 
     Command      Easiest accident  Confirmation
     Empty (bin)  out of reach      none
-
-    Harm was only looked for in the command with the first slip and 1 more.
-    Raise 'unnoticed' in the file to look further.
-
     """
-  with_file(source, () => { expect run_command("ann.keys") == CommandResult { stdout } })
+  expect run_on(source) == all_clear(findings, unnoticed: 1)
 }
 
-test "the mended example's all-clear points to the setting that fails it" with scenarios {
-  mended = example.utf8_lossy().replace("yes d", "yes 0").replace("Reply: enter", "Reply: m")
-  with_file(mended, () => {
-    run = run_command("ann.keys")
-    expect run.exit_code == 0
-    expect run.stdout.ends_with("1 more.\nRaise 'unnoticed' in the file to look further.\n")
-
-    write_file("further.keys", mended.replace("unnoticed 1", "unnoticed 2"))
-    expect run_command("further.keys").exit_code == 1
-  })
+test "the mended example's all-clear points to the setting that fails it" {
+  source = example.utf8_lossy().replace("yes d", "yes 0").replace("Reply: enter", "Reply: m")
+  run = run_on(source)
+  expect run.exit_code == 0 and run.stdout.ends_with(all_clear("", unnoticed: 1).stdout)
+  expect run_on(source.replace("unnoticed 1", "unnoticed 2")).exit_code == 1
 }
 
-test "the advice points to --top, if kept commands use it up" with scenarios {
+test "the advice points to --top, if kept commands use it up" {
   source = """
     row 0 a s d f g h j
     slip neighbor 3
@@ -1219,7 +1081,7 @@ test "the advice points to --top, if kept commands use it up" with scenarios {
     command Empty: s
       harmful
     """
-  stdout = """
+  report = """
     2 accidents are too easy (scoring less than 4).
 
     Command         Easiest accident  Confirmation
@@ -1238,14 +1100,11 @@ test "the advice points to --top, if kept commands use it up" with scenarios {
     Star (inbox) is marked 'keep', so no other keys were tried for it.
     Delete (inbox) is marked 'keep', so no other keys were tried for it.
     To try keys for the accidents that aren't shown, use --top 2.
-
     """
-  with_file(source, () => {
-    expect run_command("ann.keys --top 1") == CommandResult { exit_code: 1, stdout }
-  })
+  expect run_on(source, "--top 1") == unsafe(report)
 }
 
-test "one change that mends every accident is preferred to two" with scenarios {
+test "one change that mends every accident is preferred to two" {
   source = """
     row 0 a s d f g h j k l
     slip neighbor 3
@@ -1256,7 +1115,7 @@ test "one change that mends every accident is preferred to two" with scenarios {
       harmful
     command Star: s
     """
-  stdout = """
+  report = """
     3 accidents are too easy (scoring less than 4).
 
     Command         Easiest accident  Confirmation
@@ -1286,12 +1145,6 @@ test "one change that mends every accident is preferred to two" with scenarios {
        It's harder to slip from Delete (inbox) into an unwanted Send (inbox).
        Accidents that are too easy: 3 before, 0 after.
        Change line 4 to: command Delete: l
-
-    Make the changes in order, as each counts on those before it. Then:
-    No accident is too easy (scoring less than 4).
-
     """
-  with_file(source, () => {
-    expect run_command("ann.keys") == CommandResult { exit_code: 1, stdout }
-  })
+  expect run_on(source) == mended(report, safe: 4)
 }

@@ -1,3 +1,5 @@
+import ./report
+import ./search { find_accidents }
 import ./definition { CommandId }
 import ./keyboard { Cap, KeyId }
 import ./worlds { World }
@@ -184,4 +186,19 @@ test "a word that's put anywhere on a line that names keys is read, or that line
       expect has_word(definition, added)
     }
   }
+}
+
+const example: [u8] = embed "../examples/mail.keys"
+
+// Changes one byte of the example, or cuts it off there.
+test "a damaged file is refused or checked, and never causes a panic" (
+  position: u16,
+  new_byte: u8?,
+) {
+  var input = copy example
+  index = Int(position) % input.size
+  if new_byte is some(byte) { input[index] = byte } else { input.truncate(index) }
+  definition = parse(input.utf8_lossy()) catch _ { return }
+  accidents = find_accidents(definition)
+  expect report.findings(definition, accidents, accidents.first_items(10)).contains("too easy")
 }
