@@ -167,3 +167,36 @@ test "a command from one accident may move to mend another, if nothing else help
     """
   expect run_on(source) == with_changes(report, then)
 }
+
+test "a press is added to a command that doubling runs twice" {
+  source = """
+    row 0 a s d f g h
+    slip double 2
+    mode inbox
+    command Star: a
+    command Delete: d
+      harmful
+    """
+  report = """
+    1 accident is too easy (scoring less than 3).
+
+    Command         Easiest accident  Confirmation
+    Delete (inbox)  score 2, 1 slip   none
+
+    EASIEST ACCIDENTS (1 of 1)
+
+    1. Delete (inbox): score 2, too easy
+       Intended: Delete (inbox)
+       Meant  Pressed  Slip     Cost  The computer
+       d      d                       runs Delete (inbox)
+              d        doubled     2  runs Delete (inbox)
+
+    SUGGESTED KEYS
+
+    1. Delete (inbox): use 'd h' in place of 'd'
+       It's harder to slip from Delete (inbox) into an unwanted Delete (inbox).
+       Accidents that are too easy: 1 before, 0 after.
+       Change line 5 to: command Delete: d h
+    """
+  expect run_on(source) == mended(report, safe: 3)
+}

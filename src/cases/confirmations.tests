@@ -157,3 +157,32 @@ test "a suggested yes can't be brushed with the key that asks, at any cost" {
     """
   expect run_on(source, "--top 0") == mended(report, safe: 3)
 }
+
+test "if no other yes will do, the key that asks is changed" {
+  source = """
+    row 0 d gap n
+    slip drop 1
+    safe 1
+    unnoticed 0
+    mode inbox
+    command Delete: d
+      harmful
+      yes d
+      no n
+    """
+  report = """
+    No accident is too easy (scoring less than 1).
+    1 confirmation is no protection.
+
+    Command         Easiest accident  Confirmation
+    Delete (inbox)  out of reach      NO PROTECTION: doubling gives 'd'
+
+    SUGGESTED KEYS
+
+    1. Delete (inbox): use 'n' in place of 'd'
+       A doubled press can't give the yes on line 8.
+       Accidents that are too easy: 0 before, 0 after.
+       Change line 6 to: command Delete: n
+    """
+  expect run_on(source) == mended(report, safe: 1)
+}

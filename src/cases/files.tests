@@ -68,3 +68,36 @@ test "a key can't be brushed with itself" {
   expect run_on("row 0 t y\nslip brush t t 3\nmode photos\ncommand Delete: t\nharmful\n")
     == refused("ann.keys, line 2: a key isn't its own neighbor")
 }
+
+test "a file may have the byte order mark and line endings that Windows gives it" {
+  lines = """
+    row 0 tab:1.5 q w e
+    row 1.75 a s d
+    slip neighbor 3
+    unnoticed 2
+    mode inbox
+    command Next: tab
+    command Delete: a
+      harmful
+    """
+  source = "\u{feff}{lines}\n".replace("\n", "\r\n")
+  findings = """
+    No accident is too easy (scoring less than 4).
+
+    Command         Easiest accident  Confirmation
+    Delete (inbox)  out of reach      none
+    """
+  expect run_on(source) == all_clear(findings, unnoticed: 2)
+}
+
+test "a command whose keys begin with another's is refused" {
+  source = """
+    row 0 x d k
+    slip drop 2
+    mode inbox
+    command Star: x
+    command Delete: x d
+      harmful
+    """
+  expect run_on(source) == refused("ann.keys, line 5: 'x d' can't be told from 'x' on line 4")
+}

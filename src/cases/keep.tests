@@ -1,6 +1,6 @@
 // Commands that are marked `keep`.
 import server/scenarios
-import ../main { all_clear, mended, refused, run_on }
+import ../main { all_clear, mended, refused, run_on, unsafe }
 import ../worlds { World }
 
 with scenarios
@@ -218,4 +218,37 @@ test "a keep with words after it, or under no command, exits with 2" {
     ("keep\ncommand Star: s", "line 4: 'keep' belongs under a command"),
   )
   expect run_on("{home_row}{star}\ncommand Delete: d\nharmful\n") == refused("ann.keys, {message}")
+}
+
+test "when nothing helps, the advice names the kept command, and speaks only for the others" {
+  source = """
+    row 0 a b
+    slip neighbor 1
+    mode inbox
+    command Delete: a
+      harmful
+    command Star: b a
+      keep
+    """
+  report = """
+    1 accident is too easy (scoring less than 2).
+
+    Command         Easiest accident  Confirmation
+    Delete (inbox)  score 1, 1 slip   none
+
+    EASIEST ACCIDENTS (1 of 1)
+
+    1. Delete (inbox): score 1, too easy
+       Intended: Star (inbox)
+       Meant  Pressed  Slip      Cost  The computer
+       b      a        neighbor     1  runs Delete (inbox)
+       a      a                        runs Delete (inbox)
+
+    SUGGESTED KEYS
+
+    Star (inbox) is marked 'keep', so no other keys were tried for it.
+    Where what's shown involves other commands, no change of a single key in those helps
+    without making something worse.
+    """
+  expect run_on(source) == unsafe(report)
 }
