@@ -1,7 +1,12 @@
-import ./changes { binding_at }
+// Which keys are chosen, and what has been tried when none are.
+import ./advice_model {
+  Scores, commands_named_in, involved_as_printed, scores_if_no_worse, too_easy, weak_yes_count,
+}
+import ./changes { apply, binding_at, changes_at }
 import ./parse { parse }
 import ./protection { is_protected }
-import ./samples { define, plan_for }
+import ./report { suggested_keys }
+import ./samples { advice_for, define, plan_for }
 import ./worlds { World }
 
 // Each suggestion as "old > new".
@@ -91,4 +96,69 @@ test "keeping the commands that the advice leaves alone doesn't change the advic
   }
 
   expect plan_for(definition, 3).suggestions == suggestions
+}
+
+// Each definition that's one key of this command away, and makes no accident or habit worse, with
+// its accidents that are too easy.
+fn allowed_changes(definition: Definition, id: CommandId) -> List<(Definition, Scores)> {
+  risks = too_easy(definition)
+  sites_of(definition, id)
+    .flat_map(site => changes_at(definition, site))
+    .filter_map(change => apply(definition, change))
+    .filter_map(changed => (changed, try scores_if_no_worse(changed, risks, definition)))
+}
+
+// The report speaks for each accident that it shows, or for the easiest if it only counts them,
+// unless it says that they weren't tried. It speaks for a kept command too, unless it names it.
+fn check_giving_up(take definition: Definition, top: Size) {
+  advice = advice_for(definition, top)
+  if not advice.plan.suggestions.is_empty() { return }
+
+  printed = suggested_keys(advice)
+  for id in definition.command_ids() {
+    is_named = printed.contains("{definition.title(id)} is marked 'keep'")
+    expect definition.commands[id].is_kept or not is_named
+    definition.commands[id].is_kept = is_named
+  }
+
+  count = if top == 0 and printed.contains("No keys were tried") { 0 } else { max(top, 1) }
+  risks = too_easy(definition).map((hazard, score) => (hazard, score))
+
+  // It owns up to any too-easy accident that it didn't try, and gives the least --top that would.
+  expect printed.contains("--top") == (top < risks.size)
+  if 0 < top < risks.size {
+    expect printed.ends_with(
+      "\nTo try keys for the accidents that aren't shown, use --top {risks.size}.\n"
+    )
+  }
+
+  for id in involved_as_printed(definition, count) {
+    for (changed, after) in allowed_changes(definition, id) {
+      expect weak_yes_count(changed, id) == weak_yes_count(definition, id)
+      expect risks.first_items(count).all(((hazard, score)) => after.get(hazard) == score)
+    }
+  }
+}
+
+test "when the advice has nothing to offer, no key of a command that it speaks for would help" {
+  set_time_limit(120s)
+  seed = each(0..600)
+  var world = World(seed, 2, has_brushes: 400 <= seed < 520)
+  if seed >= 500 { world = world.with_some_kept(seed) }
+  check_giving_up(parse(world.source()), each(0..=2))
+}
+
+test "nor would a command from one accident help with another, in a crowded set" {
+  set_time_limit(120s)
+  check_giving_up(parse(World.crowded(each(0..420)).source()), 10)
+}
+
+test "with every command kept, the advice names just those in what's printed" {
+  set_time_limit(120s)
+  seed = each(0..400)
+  var definition = parse(World(seed, 3 + seed % 3, has_brushes: seed % 2 == 0).source())
+  for edit command in definition.commands { command.is_kept = true }
+  top = 1 + seed % 4
+  printed = suggested_keys(advice_for(definition, top))
+  expect commands_named_in(printed, definition) == involved_as_printed(definition, top)
 }
