@@ -40,10 +40,11 @@ fn sites_for(suggestion: Suggestion, original: Definition) -> List<Site> {
   commands.flat_map(id => sites_of(original, id))
 }
 
+fn with_or_without_brushes(seed: Int) -> World { World(seed, 4, has_brushes: seed % 2 == 0) }
+
 test "of the changes that are otherwise as good, each suggestion leaves the least shortfall" {
   set_time_limit(480s)
-  seed = each(0..120)
-  world = if seed < 60 { World.roomy(seed) } else { World(seed, 4, has_brushes: seed % 2 == 0) }
+  world = each(World.roomy(each(0..60)), with_or_without_brushes(each(60..120)))
   original = parse(world.source())
   var before = original, changed_sites = Set<Site>()
   for suggestion in plan_for(original, 2).suggestions {

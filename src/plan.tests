@@ -17,9 +17,11 @@ fn aims(definition: Definition) -> List<(CommandId, Bool)> {
 // This edits the file as a helper would, going only by the printed advice, and checks it afresh.
 test "each suggestion leaves a valid file with no accident worse, and the count that it promised" {
   set_time_limit(120s)
-  seed = each(0..110)
-  var world = World(seed, each(3, 6), has_brushes: each(false, true))
-  if seed >= 80 { world = world.with_some_kept(seed) }
+  (key_count, has_brushes) = (each(3, 6), each(false, true))
+  world = each(
+    World(each(0..80), key_count, has_brushes),
+    World(each(80..110), key_count, has_brushes, has_kept: true),
+  )
   var lines = world.source().lines().map(line => "{line}")
   original = parse(lines.join("\n"))
   var definition = original, risks = too_easy(original)

@@ -98,6 +98,31 @@ test "keeping the commands that the advice leaves alone doesn't change the advic
   expect plan_for(definition, 3).suggestions == suggestions
 }
 
+// A set for which nothing is suggested with this --top, and what the advice says instead.
+data DeadEnd { definition: Definition, top: Size, printed: Text }
+
+fn dead_end_in(world: World, top: Size) -> DeadEnd? {
+  definition = parse(world.source())
+  advice = advice_for(definition, top)
+  if not advice.plan.suggestions.is_empty() { return none }
+  DeadEnd { definition, top, printed: suggested_keys(advice) }
+}
+
+// With only two keys, there's often no change that helps.
+fn each_two_key_dead_end() -> DeadEnd? {
+  world = each(
+    World(each(0..400), 2),
+    World(each(400..500), 2, has_brushes: true),
+    World(each(500..520), 2, has_brushes: true, has_kept: true),
+    World(each(520..600), 2, has_kept: true),
+  )
+  dead_end_in(world, top: each(0..=2))
+}
+
+fn each_crowded_dead_end() -> DeadEnd? { dead_end_in(World.crowded(each(0..420)), top: 10) }
+
+fn each_dead_end() -> DeadEnd? { each(each_two_key_dead_end(), each_crowded_dead_end()) }
+
 // Each definition that's one key of this command away, and makes no accident or habit worse, with
 // its accidents that are too easy.
 fn allowed_changes(definition: Definition, id: CommandId) -> List<(Definition, Scores)> {
@@ -108,49 +133,51 @@ fn allowed_changes(definition: Definition, id: CommandId) -> List<(Definition, S
     .filter_map(changed => (changed, try scores_if_no_worse(changed, risks, definition)))
 }
 
-// The report speaks for each accident that it shows, or for the easiest if it only counts them,
-// unless it says that they weren't tried. It speaks for a kept command too, unless it names it.
-fn check_giving_up(take definition: Definition, top: Size) {
-  advice = advice_for(definition, top)
-  if not advice.plan.suggestions.is_empty() { return }
-
-  printed = suggested_keys(advice)
-  for id in definition.command_ids() {
-    is_named = printed.contains("{definition.title(id)} is marked 'keep'")
-    expect definition.commands[id].is_kept or not is_named
-    definition.commands[id].is_kept = is_named
-  }
-
-  count = if top == 0 and printed.contains("No keys were tried") { 0 } else { max(top, 1) }
-  risks = too_easy(definition).map((hazard, score) => (hazard, score))
-
-  // It owns up to any too-easy accident that it didn't try, and gives the least --top that would.
-  expect printed.contains("--top") == (top < risks.size)
-  if 0 < top < risks.size {
-    expect printed.ends_with(
-      "\nTo try keys for the accidents that aren't shown, use --top {risks.size}.\n"
-    )
-  }
-
-  for id in involved_as_printed(definition, count) {
+// A kept command has no allowed changes, so the advice has to name it, which is tested below.
+fn check_no_change_helps(dead_end: DeadEnd) {
+  definition = dead_end.definition
+  shown = too_easy(definition).entry_list().first_items(dead_end.top)
+  for id in involved_as_printed(definition, dead_end.top) {
     for (changed, after) in allowed_changes(definition, id) {
       expect weak_yes_count(changed, id) == weak_yes_count(definition, id)
-      expect risks.first_items(count).all(((hazard, score)) => after.get(hazard) == score)
+      expect shown.all(accident => after.get(accident.key) == accident.value)
     }
   }
 }
 
 test "when the advice has nothing to offer, no key of a command that it speaks for would help" {
-  set_time_limit(120s)
-  seed = each(0..600)
-  var world = World(seed, 2, has_brushes: 400 <= seed < 520)
-  if seed >= 500 { world = world.with_some_kept(seed) }
-  check_giving_up(parse(world.source()), each(0..=2))
+  set_time_limit(480s)
+  check_no_change_helps(each_two_key_dead_end() else return)
 }
 
 test "nor would a command from one accident help with another, in a crowded set" {
   set_time_limit(120s)
-  check_giving_up(parse(World.crowded(each(0..420)).source()), 10)
+  check_no_change_helps(each_crowded_dead_end() else return)
+}
+
+test "when the advice has nothing to offer, it names just the kept commands involved" {
+  set_time_limit(480s)
+  DeadEnd { definition, top, printed } = each_dead_end() else return
+  named = definition.command_ids()
+    .filter(id => printed.contains("{definition.title(id)} is marked 'keep'"))
+  expect named == involved_as_printed(definition, top).filter(id => definition.commands[id].is_kept)
+}
+
+test "when the advice has nothing to offer, it owns up to the accidents that --top left out" {
+  set_time_limit(480s)
+  DeadEnd { definition, top, printed } = each_dead_end() else return
+  count = too_easy(definition).size
+  if top >= count {
+    expect not printed.contains("--top")
+  } else if top == 0 {
+    expect printed.ends_with(
+      "\nNo keys were tried for the accidents, because --top 0 shows none.\n"
+    )
+  } else {
+    expect printed.ends_with(
+      "\nTo try keys for the accidents that aren't shown, use --top {count}.\n"
+    )
+  }
 }
 
 test "with every command kept, the advice names just those in what's printed" {

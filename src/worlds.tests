@@ -84,7 +84,13 @@ fn any_question(edit rng: random.Rng, key_count: Int) -> Question? {
   Question { yes: answers[..yes_count], no: answers[yes_count..], otherwise: any_stray(edit rng) }
 }
 
-pub fn World.new(seed: Int, key_count: Int, has_brushes: Bool = false) -> World {
+// `has_kept` gives the same set with about half of its commands kept.
+pub fn World.new(
+  seed: Int,
+  key_count: Int,
+  has_brushes: Bool = false,
+  has_kept: Bool = false,
+) -> World {
   var rng = random.new(seed), shortcuts = List<Shortcut>()
   mode_count = [1, 2, 2, 3][rng.below(4)]
   for mode in 0..mode_count {
@@ -110,6 +116,11 @@ pub fn World.new(seed: Int, key_count: Int, has_brushes: Bool = false) -> World 
     // Other slips often get there first, so some sets have only brushes.
     if rng.below(4) == 0 { world.slips = Map() }
     for slip, cost in any_slips(edit rng, key_count, ["brush"]) { world.slips[slip] = cost }
+  }
+
+  if has_kept {
+    var coin = random.new(seed)
+    for edit shortcut in world.shortcuts { shortcut.is_kept = coin.below(2) == 0 }
   }
 
   world
@@ -158,13 +169,6 @@ pub fn World.roomy(seed: Int) -> World {
       question: none,
     }),
   }
-}
-
-// The same set, with about half of its commands kept.
-pub fn World.with_some_kept(self, seed: Int) -> World {
-  var rng = random.new(seed), world = self
-  for edit shortcut in world.shortcuts { shortcut.is_kept = rng.below(2) == 0 }
-  world
 }
 
 pub fn spell(keys: [Int]) -> Text { keys.map(key => "k{key}").join(" ") }

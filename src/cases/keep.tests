@@ -205,9 +205,9 @@ test "a safe set whose commands are kept exits with 0" {
 test "keep changes neither the exit code nor anything above the suggestions" {
   set_time_limit(120s)
   seed = each(2000..2060)
-  world = World(seed, 2 + seed % 3, has_brushes: seed % 2 == 0)
-  plain = run_on(world.source())
-  kept = run_on(world.with_some_kept(seed).source())
+  (key_count, has_brushes) = (2 + seed % 3, seed % 2 == 0)
+  plain = run_on(World(seed, key_count, has_brushes).source())
+  kept = run_on(World(seed, key_count, has_brushes, has_kept: true).source())
   expect kept.exit_code == plain.exit_code and kept.stderr == ""
   expect kept.stdout.cut_text("SUGGESTED KEYS").0 == plain.stdout.cut_text("SUGGESTED KEYS").0
 }
