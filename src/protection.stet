@@ -101,44 +101,8 @@ pub fn goes_toward_yes(definition: Definition, state: State, key: KeyId) -> Bool
     and confirmation.yes.any(answer => answer.keys.starts_with(typed))
 }
 
-// The rest of this file judges `is_protected` by what the computer does.
-
-// Presses a key, and if that asks about the command, tries spare presses of the same key.
-pub fn spare_presses_confirm(
-  definition: Definition,
-  id: CommandId,
-  before: State,
-  key: KeyId,
-  spares: Int,
-) -> Bool {
-  require Int(id) < definition.commands.size
-
-  // However often the key that asked is doubled, a protected command doesn't run.
-  claim if has_protection(definition.profile, definition.commands[id]) { not result }
-
-  asking = press(definition, before, key)
-  if asking.effect != :asked(id) { return false }
-
-  var state = asking.next
-  for _ in 0..spares {
-    invariant every typed in state.typed { typed == key }
-
-    response = press(definition, state, key)
-    if response.effect == :ran(id) { return true }
-    state = response.next
-  }
-
-  false
-}
-
-// Doubles a key at the command's question, and says whether it's the spare press that confirms.
-pub fn doubled_answer_confirms(definition: Definition, id: CommandId, key: KeyId) -> Bool {
-  // Whichever key is doubled, that never happens to a protected command.
-  claim if has_protection(definition.profile, definition.commands[id]) { not result }
-
-  asked = State { mode: definition.commands[id].mode, question: id }
-  press(definition, press(definition, asked, key).next, key).effect == :ran(id)
-}
+// The program never calls the rest of this file. It's here for its claims, which judge
+// `is_protected` by what the computer does.
 
 // Whether doubling can't get from `typed` to this yes. No press ever brings one within reach.
 spec fn is_out_of_reach(

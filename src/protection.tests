@@ -24,17 +24,26 @@ test "a confirmation that takes a fresh key is protection" {
 
 test "no confirmation is no protection" { expect not protects(erasing("d", "")) }
 
+// Whether one of these presses runs Erase.
+fn erases(definition: Definition, presses: Str) -> Bool {
+  var state = State { mode: ModeId(0) }
+  for key in keys_named(definition, presses) {
+    response = press(definition, state, key)
+    if response.effect == :ran(CommandId(0)) { return true }
+    state = response.next
+  }
+
+  false
+}
+
 test "spare presses do run a command with a weak confirmation" {
-  definition = erasing("d", "yes d d; no n")
-  d = keys_named(definition, "d")[0]
   spares = each(0..4)
-  expect spare_presses_confirm(definition, CommandId(0), State { mode: ModeId(0) }, d, spares)
-    == (spares >= 2)
+  expect erases(erasing("d", "yes d d; no n"), "d" + " d".repeat(spares)) == (spares >= 2)
 }
 
 test "a doubled key does give an answer that's the same key twice" {
   definition = erasing("d", "yes y y; no n")
-  expect doubled_answer_confirms(definition, CommandId(0), keys_named(definition, "y")[0])
+  expect not erases(definition, "d y") and erases(definition, "d y y")
 }
 
 test "a doubled key does turn a no into a yes that repeats the key that asks" {
