@@ -1,45 +1,77 @@
 # steady
 
-Checks the keyboard shortcuts of someone with a hand tremor. It finds how few doubled, dropped,
-neighboring or brushed presses turn a command that they meant into a harmful one, ranks the easiest
-accidents, and suggests safer keys. It reads one file, and changes nothing.
+steady checks the keyboard shortcuts of someone with a hand tremor. You describe their keyboard,
+their commands and the slips that they tend to make. It finds how few doubled, dropped, neighboring
+or brushed presses turn a command that they meant into a harmful one, ranks the easiest accidents,
+and suggests safer keys. It reads one file, and changes nothing.
+
+## A first check
+
+The file [examples/small.keys](examples/small.keys) describes one row of keys, a person who
+sometimes hits the key next to the one they meant, and two commands that sit side by side:
+
+    row 0 a s d f g h j
+    slip neighbor 3
+
+    mode inbox
+      command Star: s
+      command Delete: d
+        harmful
+
+Build the program, and run it on that file:
 
     stet build
-    tmp/main examples/mail.keys
-    tmp/main examples/mail.keys --top 3
+    tmp/main examples/small.keys
 
-`--top` is how many accidents it shows and tries to mend (10 by default). With `--top 0` it only
-tries to mend the confirmations. When it says that no change "helps with what's shown", that speaks
-only for the weak confirmations, and the listed accidents that are too easy. If it suggests nothing,
-and some that are too easy aren't listed, it ends with the `--top` that would try them all.
+It prints this report:
 
-Here are an accident and a suggestion from the first report:
+    1 accident is too easy (scoring less than 4).
 
-    4. Delete letter (inbox): score 2, too easy
-       Intended: Star letter (inbox)
+    Command         Easiest accident  Confirmation
+    Delete (inbox)  score 3, 1 slip   none
+
+    EASIEST ACCIDENTS (1 of 1)
+
+    1. Delete (inbox): score 3, too easy
+       Intended: Star (inbox)
        Meant  Pressed  Slip      Cost  The computer
-       s      d        neighbor     2  asks about Delete letter (inbox)
-              d        doubled      0  runs Delete letter (inbox)
-       Doubling into a yes costs 0: a confirmation gets no credit for that press.
+       s      d        neighbor     3  runs Delete (inbox)
 
-    2. Reply (reading): use 'm' in place of 'enter'
-       It's harder to slip from Reply (reading) into an unwanted Send reply (reply).
-       Accidents that are too easy: 5 before, 0 after.
-       Change line 35 to: command Reply: m
+    SUGGESTED KEYS
 
-An accident's score is the sum of its slips' costs, so **a lower score is more dangerous.** The
-exit code is 0 for an all-clear, 1 if an accident is too easy or a confirmation is no protection,
-2 for a mistake in the file or the options, and 3 if the report couldn't be written.
+    1. Star (inbox): use 'j' in place of 's'
+       It's harder to slip from Star (inbox) into an unwanted Delete (inbox).
+       Accidents that are too easy: 1 before, 0 after.
+       Change line 5 to: command Star: j
 
-**An all-clear doesn't cover slips that aren't looked for:**
+    Make the changes in order, as each counts on those before it. Then:
+    No accident is too easy (scoring less than 4).
+
+Each kind of slip has a cost, which is low if the person makes it often. An accident's score is the
+sum of its slips' costs, so **a lower score is more dangerous.** By default, an accident is too easy
+if it scores no more than the costliest slip. Here one slip is enough to delete, so the report
+suggests moving Star.
+
+Make that change in the file and run it again, and you get an *all-clear*: no accident is too easy,
+and every confirmation counts as protection. A confirmation is no protection if a doubled press can
+answer it, or if one [brush](#brushes) can both ask and answer it.
+
+The exit code is 0 for an all-clear, 1 if an accident is too easy or a confirmation is no
+protection, 2 for a mistake in the file or the options, and 3 if the report couldn't be written.
+
+## What an all-clear doesn't cover
+
+An all-clear says nothing about the slips that aren't looked for:
 - **Any slip that the file gives no cost, such as one finger hitting two keys.** With no
   `slip brush` line, a set can pass with its yes right beside the key that asks.
 - **Harm that comes more than `unnoticed` commands after the first slip.** By default, only the
   command with that slip and the next one are followed. Every all-clear ends by giving this limit.
-  Do try a higher one: with its advice followed, the mail example passes, but fails with
-  `unnoticed 2`.
+  Do try a higher one: with its advice followed, [the mail example](examples/mail.keys) passes, but
+  fails with `unnoticed 2`.
 - **A doubled "next" that gets the wrong letter deleted.** What a command acts on isn't followed.
   To have a doubled "next" reported, mark that command as `harmful`.
+- **A timeout.** A half-typed command or a question is taken to wait for the next key, however long
+  that is.
 
 ## The definition file
 
@@ -85,6 +117,20 @@ for `slip brush` if the file has brushes:
     slip neighbor shift enter 3
     slip neighbor enter shift 3
 
+## How many accidents it shows and mends
+
+The report shows the 10 easiest accidents, and tries to mend the weak confirmations and those of
+the 10 that are too easy. To choose another number, give `--top`, or `-n` for short:
+
+    tmp/main examples/mail.keys --top 3
+
+With `--top 0` it only tries to mend the confirmations.
+
+**When it says that no change "helps with what's shown", that speaks only for the weak
+confirmations, and the listed accidents that are too easy.** If it suggests nothing, and some that
+are too easy aren't listed, it says so. Unless you gave `--top 0`, it ends with the `--top` that
+would try them all.
+
 ## Keys that must stay
 
 If a shortcut has been a habit for years, or the program won't let you change it, put `keep`
@@ -111,7 +157,7 @@ may let it find a change:
 
 People go on typing a command the old way long after it has moved. So no change is suggested that
 would let a command's old keys, with any of its old answers, run a harmful command that wasn't
-meant. They may still ask about one, or run a harmless one.
+meant, or run one twice. They may still ask about a harmful command, or run a harmless one.
 
 **Keys that were given up before this check aren't known.** It only sees the file as it is now. If
 you follow the advice and check again, the new advice may put a harmful command on a key that the
@@ -136,7 +182,7 @@ own row:
 A confirmation is no protection if it has a one-key yes that can be brushed together with the last
 key that asks, whichever is aimed at, and at any cost. The report then says
 `NO PROTECTION: brushing gives 'y'`, and looks for another key. Any other brush into a yes, from a
-no or within a longer yes, is only an accident.
+no or within a longer yes, is only an accident. Either way, the brush costs what its line gives.
 
 ## How long it takes
 
@@ -196,27 +242,28 @@ exactly what counts, following [NOTES.md](NOTES.md).
   checked file has it, from its own mode and with no slip, would run a harmful command that wasn't
   meant. So it's safe to stop after any of the suggestions, if they're followed in order.
 
-**Only tested**
-- That the search finishes, that its accidents pass the replay, and how ties are ranked. A separate
-  model tries every placing of every slip on 600 small random sets, which have several rows, costs
-  for single keys and pairs, missing kinds of slip and several answers, and on 300 with brushes.
-- The report's wording. On 200 more sets, half with brushes, the printed slips, scores, verdict and
-  exit code are read back and checked by that model.
-- That a sound confirmation isn't flagged. The model judges those of 2,000 random sets, half with
-  brushes.
-- That suggestions are found, that they help, that an accident is compared with the same intent's
-  before the change, and that the printed lines and counts are right. Tests follow the printed
-  advice on 440 random sets, half with brushes and 120 with commands kept at random. On 600 more,
-  120 with brushes and 100 with commands kept at random, when it says that no change helps, they try
-  every change to the commands involved that it doesn't name as kept against all that's shown, with
-  `--top` from 0 to 2. They do the same on 420 crowded sets, with `--top 10`.
-- That the commands involved are those in the accidents as printed, on the 440 and on 400 more.
-- That of the changes that are otherwise as good, the one that mends the most is suggested. On 120
-  random sets, the others are each ranked by a whole new search. Changes are chosen one at a time,
-  so may not be the fewest possible.
-- That `keep` changes neither the exit code nor the report above SUGGESTED KEYS, on 60 random sets
-  and one of 500 commands. On 100 more, keeping the commands that the advice leaves alone doesn't
-  change its suggestions.
-- The rest of reading the file, including where each key lies. Tests put a wrong, missing or extra
-  word on each line of 40 random files, and name a key by each ASCII sign in 60 more. In 6, they
-  put each sign at each place on every line that names keys.
+**Only tested.** Most of these tests use small random sets, with and without brushes.
+- **That the search finishes, that its accidents pass the replay, and how ties are ranked.** Its
+  accidents are compared with those of a separate, slow model that tries every placing of every
+  slip.
+- **The report's wording.** The printed slips, scores, verdict and exit code are read back and
+  checked by that model, and whole reports are compared with ones that are written out in the tests.
+- **That a sound confirmation isn't flagged.** The model tries to double or brush its way into each
+  yes, and has to agree.
+- **That the suggestions help, and that their printed lines and counts are right.** Tests edit the
+  file as the advice says, one line at a time, and check it afresh. They also check that each
+  accident is compared with the same intent's before the change.
+- **That a helpful change is found if there is one.** When the advice says that no change helps,
+  tests try every one-key change to the commands involved against all that's shown. The advice also
+  has to name the kept commands involved, and own up to the accidents that `--top` left out.
+- **That the commands involved are those in the accidents as printed.** Tests read them from the
+  report, and compare them with the commands that the advice moves or names.
+- **That of the changes that are otherwise as good, the one that mends the most is suggested.** Each
+  of the others is ranked by a whole new search. Changes are chosen one at a time, so they may not
+  be the fewest possible.
+- **That `keep` changes neither the exit code nor the report above SUGGESTED KEYS.** The same sets
+  are checked with it and without it, including one of 500 commands. Keeping the commands that the
+  advice leaves alone has to give the same suggestions, too.
+- **The rest of reading the file, including where each key lies.** A wrong, missing or extra word on
+  any line has to be refused with that line's number. A key that's named by any ASCII sign, anywhere
+  on a line, has to be read as that key or else refused. A damaged file mustn't cause a crash.
